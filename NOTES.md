@@ -1,0 +1,28 @@
+# Notes
+
+## Open questions about the spec
+
+The spec leaves these open. Each has the answer that the program takes.
+
+- **Is `yxz` about the moving axes or the fixed ones?** The moving ones (intrinsic), so that
+  `RUB:m:yxz:deg` is a headset's yaw, then pitch, then roll. A tool that turns about fixed axes is
+  written with its order reversed.
+- **In which order are three angles written?** About x, about y, about z, whatever the rotation order.
+- **Which way is a positive angle in a left-handed code?** By the left-hand rule. Each code follows
+  its own hand. A code can't describe a tool that mixes the two rules.
+- **Do the tracked object's own axes change too?** Yes, so no rotation stays no rotation.
+- **May an order repeat an axis, as `zxz` does?** No. It's rejected, as a repeated direction line is.
+- **Which codes "relate" two tools?** Positions only show how one tool's axes lie against the
+  other's. So the program lists the second tool's codes, given the first's. If the first's isn't
+  given, it uses RUB and says so.
+- **When does a sample fit?** When each coordinate is within a tolerance. Both tools are taken to
+  share an origin.
+
+## Rules that must always hold
+
+1. A converted pose is in the same place, and faces the same way.
+2. Changing axes only swaps my numbers and changes their signs. It never loses a digit.
+3. A code that uses one direction line twice is rejected.
+4. If the handedness changes, I'm told.
+5. Every convention that fits my samples is listed, and none that doesn't.
+6. The account tells me what was really done to my numbers, including any rounding.
