@@ -1,0 +1,121 @@
+// Exact fractions. Numbers are read and worked with exactly, so that floating point never changes
+// a user's digits.
+import big { Integer, Nat }
+import system
+
+// How many significant digits a number keeps if it has to be rounded.
+pub const significant_digits = 15
+
+// The fraction isn't reduced, so compare numbers with `is_at_most` or `equals`, and not with `==`.
+pub data Number { numerator: Integer, denominator: Integer } where denominator.sign() > 0
+
+pub fn Number.of(numerator: Int, denominator: Int = 1) -> Number {
+  require denominator > 0
+
+  Number { numerator: Integer.from_int(numerator), denominator: Integer.from_int(denominator) }
+}
+
+// Reads a decimal such as 2, -.5 or 1.5e-3. Three digits of exponent cover every 64-bit float, and
+// keep a short word from standing for gigabytes of digits.
+pub fn Number.parse(text: Str) -> Number? {
+  lowered = text.lower_ascii()
+  (mantissa, exponent_text) = lowered.cut('e')
+  exponent = try (exponent_text else "0").to_int()
+  if not (-999 <= exponent <= 999) { return none }
+
+  unsigned = mantissa.strip_prefix("-") else mantissa.trim_prefix("+")
+  (whole, after_point) = unsigned.cut('.')
+  fraction = after_point else ""
+  digits = try Nat.parse_decimal("{whole}{fraction}", system.no_limit)
+  numerator = Integer.from_sign_and_magnitude(mantissa.starts_with("-"), digits)
+  Number { numerator, denominator: Integer.from_int(1) }.shifted(exponent - fraction.size)
+}
+
+fn power_of_ten(exponent: Size) -> Integer { Integer.from_int(10).pow(exponent) }
+
+// Multiplies by ten to the power `places`.
+fn Number.shifted(self, places: Int) -> Number {
+  if places >= 0 {
+    Number { numerator: @numerator.mul(power_of_ten(places)), denominator: @denominator }
+  } else {
+    Number { numerator: @numerator, denominator: @denominator.mul(power_of_ten(-places)) }
+  }
+}
+
+pub fn Number.negated(self) -> Number {
+  Number { numerator: @numerator.neg(), denominator: @denominator }
+}
+
+pub fn Number.abs(self) -> Number {
+  Number { numerator: @numerator.abs(), denominator: @denominator }
+}
+
+pub fn Number.times(self, other: Number) -> Number {
+  Number {
+    numerator: @numerator.mul(other.numerator),
+    denominator: @denominator.mul(other.denominator),
+  }
+}
+
+pub fn Number.over(self, divisor: Number) -> Number {
+  require divisor.numerator.sign() > 0
+
+  Number {
+    numerator: @numerator.mul(divisor.denominator),
+    denominator: @denominator.mul(divisor.numerator),
+  }
+}
+
+pub fn Number.minus(self, other: Number) -> Number {
+  Number {
+    numerator: @numerator.mul(other.denominator).sub(other.numerator.mul(@denominator)),
+    denominator: @denominator.mul(other.denominator),
+  }
+}
+
+pub fn Number.is_at_most(self, other: Number) -> Bool {
+  @numerator.mul(other.denominator).compare(other.numerator.mul(@denominator)) <= 0
+}
+
+pub fn Number.equals(self, other: Number) -> Bool { @is_at_most(other) and other.is_at_most(self) }
+
+fn Number.nearest_integer(self) -> Integer {
+  @numerator.div_rounded(@denominator, :half_even) else panic("a denominator is positive")
+}
+
+pub fn Number.rounded_to_places(self, places: Int) -> Number {
+  Number {
+    numerator: @shifted(places).nearest_integer(),
+    denominator: Integer.from_int(1),
+  }.shifted(-places)
+}
+
+// Rounds to `significant_digits`.
+pub fn Number.rounded(self) -> Number {
+  // The lengths of the two parts place the first digit to within one.
+  estimate = @numerator.magnitude.decimal().size - @denominator.decimal().size
+  is_longer = Number.of(1).is_at_most(@abs().shifted(-estimate))
+  whole_digits = if is_longer { estimate + 1 } else { estimate }
+  @rounded_to_places(significant_digits - whole_digits)
+}
+
+// Returns every digit of the number, or none if they never end, as with a third.
+fn Number.exact_decimal(self) -> Text? {
+  // Each place cancels a 2 and a 5, and the denominator has fewer of either than it has bits.
+  places = @denominator.magnitude.bit_length()
+  division = @abs().shifted(places).numerator.div_rem_floor(@denominator)
+    else panic("a denominator is positive")
+  if not division.remainder.is_zero() { return none }
+
+  digits = division.quotient.decimal().pad_start(places + 1, '0')
+  point = digits.size - places
+  sign = if @numerator.negative { "-" } else { "" }
+  "{sign}{digits[..point]}.{digits[point..]}".without_trailing_zeros()
+}
+
+pub Number is Shown {
+  // Writes a plain decimal, which is only rounded if its digits never end.
+  fn text(self) -> Text {
+    @exact_decimal() else @rounded().exact_decimal() else panic("a rounded number's digits end")
+  }
+}
