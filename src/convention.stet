@@ -1,0 +1,75 @@
+// A whole code, such as RUB:m:yxz:deg.
+import ./axes { Axes, AxesError, Axis }
+
+pub table LengthUnit | symbol: Str | micrometers: Int {
+  millimeters        | "mm"        | 1_000
+  centimeters        | "cm"        | 10_000
+  meters             | "m"         | 1_000_000
+  inches             | "in"        | 25_400
+  feet               | "ft"        | 304_800
+}
+
+pub table AngleUnit | symbol: Str {
+  degrees           | "deg"
+  radians           | "rad"
+}
+
+// Each turn is about the object's own axis, where the turns before it have left that axis.
+pub table Order | first: Axis | second: Axis | third: Axis {
+  xyz           | :x          | :y           | :z
+  xzy           | :x          | :z           | :y
+  yxz           | :y          | :x           | :z
+  yzx           | :y          | :z           | :x
+  zxy           | :z          | :x           | :y
+  zyx           | :z          | :y           | :x
+}
+
+pub data Angles { order: Order, unit: AngleUnit }
+
+// A code may stop after its axes or its length unit, since positions say nothing of the rest.
+pub data Convention { axes: Axes, length: LengthUnit? = none, angles: Angles? = none }
+  where angles is none or length is not none
+
+pub type CodeError =
+  | wrong_shape
+  | bad_axes(AxesError)
+  | bad_length_unit
+  | bad_order
+  | bad_angle_unit
+
+pub fn CodeError.message(self) -> Text {
+  match self {
+    :wrong_shape => "a code looks like RUB:m:yxz:deg, RUB:m or RUB"
+    :bad_axes(error) => error.message()
+    :bad_length_unit =>
+      "the length unit has to be one of {LengthUnit.all.map(unit => unit.symbol).join(", ")}"
+    :bad_order => "the rotation order has to name x, y and z once each, in lower case"
+    :bad_angle_unit => "the angle unit has to be deg or rad"
+  }
+}
+
+// Units have to be in lower case, since Mm isn't mm. So does the order, since some libraries use
+// its case to choose between moving and fixed axes.
+pub fn Convention.parse(code: Str) -> Convention {
+  parts = code.split(':').list()
+  if parts.size is not 1 | 2 | 4 { fail CodeError.wrong_shape }
+
+  axes = Axes.parse(parts[0]) catch error { fail CodeError.bad_axes(error) }
+  if parts.size == 1 { return Convention { axes } }
+
+  length =
+    LengthUnit.all.first_where(unit => unit.symbol == parts[1]) else fail CodeError.bad_length_unit
+  if parts.size == 2 { return Convention { axes, length } }
+
+  order = Order.from_name(parts[2]) else fail CodeError.bad_order
+  unit =
+    AngleUnit.all.first_where(known => known.symbol == parts[3]) else fail CodeError.bad_angle_unit
+  Convention { axes, length, angles: Angles { order, unit } }
+}
+
+pub fn Convention.code(self) -> Text {
+  var code = @axes.code()
+  if @length is some(length) { code.add(":{length.symbol}") }
+  if @angles is some(angles) { code.add(":{angles.order.name}:{angles.unit.symbol}") }
+  code
+}
