@@ -1,0 +1,77 @@
+// The swaps and sign changes that take three numbers from one set of axes to another.
+import ./axes { Axes, Axis, Direction, determinant, overlap }
+import ./number { Number }
+
+// A position, or the angles about the three axes.
+pub data Triple { x: Number, y: Number, z: Number }
+
+pub fn Triple.at(self, axis: Axis) -> read Number {
+  match axis {
+    :x => @x
+    :y => @y
+    :z => @z
+  }
+}
+
+pub fn Triple.map(self, f: fn(Number) -> Number) -> Triple {
+  Triple { x: f(@x), y: f(@y), z: f(@z) }
+}
+
+// The old axis that a new number comes from, and whether its sign changes.
+pub data Source { axis: Axis, is_flipped: Bool }
+
+fn Source.of(from: Axes, direction: Direction) -> Source {
+  axis: Axis = if from.x.line == direction.line {
+    :x
+  } else if from.y.line == direction.line {
+    :y
+  } else {
+    :z
+  }
+
+  Source { axis, is_flipped: from.direction(axis) != direction }
+}
+
+fn Source.pick(self, values: Triple) -> Number {
+  if @is_flipped { values.at(@axis).negated() } else { values.at(@axis) }
+}
+
+// A source for each new axis. Both the conversion and its account are made from this.
+pub data Swaps { x: Source, y: Source, z: Source }
+
+pub fn Swaps.for_positions(from: Axes, to: Axes) -> Swaps {
+  Swaps { x: Source.of(from, to.x), y: Source.of(from, to.y), z: Source.of(from, to.z) }
+}
+
+pub fn Swaps.source(self, axis: Axis) -> Source {
+  match axis {
+    :x => @x
+    :y => @y
+    :z => @z
+  }
+}
+
+pub fn Swaps.apply(self, values: Triple) -> Triple {
+  Triple { x: @x.pick(values), y: @y.pick(values), z: @z.pick(values) }
+}
+
+// How far the triple reaches in a direction, as the numerator and denominator of a fraction. Just
+// one of the axes overlaps the direction, so each sum has one term that isn't zero.
+pub spec fn reach_numerator(axes: Axes, values: Triple, toward: Direction) -> Int {
+  overlap(axes.x, toward) * values.x.numerator.value()
+    + overlap(axes.y, toward) * values.y.numerator.value()
+    + overlap(axes.z, toward) * values.z.numerator.value()
+}
+
+pub spec fn reach_denominator(axes: Axes, values: Triple, toward: Direction) -> Int {
+  (if overlap(axes.x, toward) != 0 { values.x.denominator.value() } else { 0 })
+    + (if overlap(axes.y, toward) != 0 { values.y.denominator.value() } else { 0 })
+    + (if overlap(axes.z, toward) != 0 { values.z.denominator.value() } else { 0 })
+}
+
+// A point is exactly as far to the right, as far up and so on as it was before.
+pub proof fn swaps_never_move_a_point(from: Axes, to: Axes, point: Triple, toward: Direction) {
+  spec swapped = Swaps.for_positions(from, to).apply(point)
+  claim reach_numerator(to, swapped, toward) == reach_numerator(from, point, toward)
+  claim reach_denominator(to, swapped, toward) == reach_denominator(from, point, toward)
+}
