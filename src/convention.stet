@@ -1,5 +1,6 @@
 // A whole code, such as RUB:m:yxz:deg.
 import ./axes { Axes, AxesError, Axis }
+import ./number { Number }
 
 pub table LengthUnit | symbol: Str | micrometers: Int {
   millimeters        | "mm"        | 1_000
@@ -7,6 +8,11 @@ pub table LengthUnit | symbol: Str | micrometers: Int {
   meters             | "m"         | 1_000_000
   inches             | "in"        | 25_400
   feet               | "ft"        | 304_800
+}
+
+// What a length in this unit is multiplied by to give it in `other`.
+pub fn LengthUnit.scale_to(self, other: LengthUnit) -> Number {
+  Number.of(@micrometers, other.micrometers)
 }
 
 pub table AngleUnit | symbol: Str {

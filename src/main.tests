@@ -41,3 +41,42 @@ test "a bad code is refused, with the reason" with scenarios {
       == refused(`"RUB:yd": the length unit has to be one of mm, cm, m, in, ft`)
   })
 }
+
+test "convert accounts for each swap and sign of a position" with scenarios {
+  with_tool(() => {
+    expect run_command("convert RUB:m FRU:cm --position -0.07,1.1,2") == printed("""
+      From RUB:m (right-handed) to FRU:cm (left-handed)
+      Handedness CHANGES.
+
+      Positions
+        new x = -old z   swapped,   sign flipped  (forward is the opposite of back)
+        new y =  old x   swapped,   sign kept     (both point right)
+        new z =  old y   swapped,   sign kept     (both point up)
+        Lengths go from meters to centimeters, so each is multiplied by 100.
+
+      Position -0.07, 1.1, 2 becomes -200, -7, 110
+      """)
+    expect run_command("convert RUB:m RDF:ft") == printed("""
+      From RUB:m (right-handed) to RDF:ft (right-handed)
+      Handedness stays the same.
+
+      Positions
+        new x =  old x   same axis, sign kept     (both point right)
+        new y = -old y   same axis, sign flipped  (down is the opposite of up)
+        new z = -old z   same axis, sign flipped  (forward is the opposite of back)
+        Lengths go from meters to feet, so each is divided by 0.3048.
+        A result whose digits never end is rounded to 15 significant digits.
+      """)
+  })
+}
+
+test "convert refuses what it would have to guess at" with scenarios {
+  with_tool(() => {
+    expect run_command("convert RUB RLB")
+      == refused(`"RLB": x and y both lie on the right-left line`)
+    expect run_command("convert RUB:m RUF")
+      == refused("give a length unit in both codes, or in neither")
+    expect run_command("convert RUB RUF -p 1,2")
+      == refused("--position: expected 3 numbers, but found 2")
+  })
+}

@@ -113,6 +113,9 @@ fn Number.exact_decimal(self) -> Text? {
   "{sign}{digits[..point]}.{digits[point..]}".without_trailing_zeros()
 }
 
+// Returns true if the number can be written in full as a decimal.
+pub fn Number.has_last_digit(self) -> Bool { @exact_decimal() is not none }
+
 pub Number is Shown {
   // Writes a plain decimal, which is only rounded if its digits never end.
   fn text(self) -> Text {

@@ -17,6 +17,10 @@ pub fn Triple.map(self, f: fn(Number) -> Number) -> Triple {
   Triple { x: f(@x), y: f(@y), z: f(@z) }
 }
 
+pub Triple is Shown {
+  fn text(self) -> Text { "{@x}, {@y}, {@z}" }
+}
+
 // The old axis that a new number comes from, and whether its sign changes.
 pub data Source { axis: Axis, is_flipped: Bool }
 

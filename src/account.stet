@@ -1,0 +1,64 @@
+// Says in plain words what a conversion does.
+import ./axes { Axes, Axis, determinant }
+import ./conversion { Conversion }
+import ./number { significant_digits }
+import ./swaps { Source, Swaps }
+
+// Gives each new number as a formula, and then in words, with the reason for its sign.
+fn swap_line(axis: Axis, source: Source, reason: Str) -> Text {
+  minus = if source.is_flipped { "-" } else { " " }
+  place = if source.axis == axis { "same axis," } else { "swapped," }
+  sign = if source.is_flipped { "sign flipped" } else { "sign kept" }
+  "  new {axis.name} = {minus}old {source.axis.name}   {place.pad_end(10)} {sign.pad_end(12)}  ({reason})"
+}
+
+fn direction_reason(from: Axes, to: Axes, axis: Axis, source: Source) -> Text {
+  (before, after) = (from.direction(source.axis), to.direction(axis))
+  if before == after {
+    "both point {after.name}"
+  } else {
+    "{after.name} is the opposite of {before.name}"
+  }
+}
+
+fn length_lines(conversion: Conversion) -> List<Text> {
+  (from, to) = conversion.length_change() else return ["  Lengths keep their unit."]
+  change = "  Lengths go from {from.name} to {to.name}"
+  scale = from.scale_to(to)
+  if scale.has_last_digit() { return ["{change}, so each is multiplied by {scale}."] }
+  [
+    "{change}, so each is divided by {to.scale_to(from)}.",
+    "  A result whose digits never end is rounded to {significant_digits} significant digits.",
+  ]
+}
+
+fn position_lines(conversion: Conversion) -> List<Text> {
+  (from, to) = (conversion.from.axes, conversion.to.axes)
+  swaps = Swaps.for_positions(from, to)
+  var lines: List<Text> = ["", "Positions"]
+  for axis in Axis.all {
+    source = swaps.source(axis)
+    lines.push(swap_line(axis, source, direction_reason(from, to, axis, source)))
+  }
+
+  lines + length_lines(conversion)
+}
+
+pub fn of_conversion(conversion: Conversion) -> List<Text> {
+  // The second line always says whether one set of axes is a mirror image of the other.
+  claim result.size >= 2
+  claim result[1]
+    == if determinant(conversion.from.axes) == determinant(conversion.to.axes) {
+      "Handedness stays the same."
+    } else {
+      "Handedness CHANGES."
+    }
+
+  (from, to) = (conversion.from, conversion.to)
+  (from_hand, to_hand) = (from.axes.hand(), to.axes.hand())
+  heading: List<Text> = [
+    "From {from.code()} ({from_hand.title}) to {to.code()} ({to_hand.title})",
+    if from_hand == to_hand { "Handedness stays the same." } else { "Handedness CHANGES." },
+  ]
+  heading + position_lines(conversion)
+}

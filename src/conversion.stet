@@ -1,0 +1,52 @@
+// Converts poses from one convention to another.
+import ./axes { Direction }
+import ./convention { Convention, LengthUnit }
+import ./swaps { Swaps, Triple, reach_denominator, reach_numerator, swaps_never_move_a_point }
+
+pub data Conversion { from: Convention, to: Convention }
+  where (from.length is none) == (to.length is none)
+
+// Only one of the two codes has a length unit, so there's no telling how lengths should change.
+pub data OneLengthUnit {}
+
+pub fn Conversion.new(from: Convention, to: Convention) -> Conversion {
+  if (from.length is none) != (to.length is none) { fail OneLengthUnit {} }
+  Conversion { from, to }
+}
+
+// Returns the old unit and the new one, or none if lengths stay as they are.
+pub fn Conversion.length_change(self) -> (LengthUnit, LengthUnit)? {
+  (from, to) = (try @from.length, try @to.length)
+  if from == to { none } else { (from, to) }
+}
+
+pub fn Conversion.position(self, position: Triple) -> Triple {
+  swapped = Swaps.for_positions(@from.axes, @to.axes).apply(position)
+  (from, to) = @length_change() else return swapped
+  scale = from.scale_to(to)
+  swapped.map(length => length.times(scale))
+}
+
+// A code with no length unit is only ever paired with another, so any one size does for both.
+spec fn unit_size(convention: Convention) -> Int { convention.length?.micrometers else 1 }
+
+// In any direction, a converted position is as many micrometers from the origin as it was.
+pub proof fn position_stays_put(conversion: Conversion, before: Triple, toward: Direction) {
+  spec from = conversion.from
+  spec to = conversion.to
+  spec after = conversion.position(before)
+  spec old_top = reach_numerator(from.axes, before, toward)
+  spec old_bottom = reach_denominator(from.axes, before, toward)
+  spec new_top = reach_numerator(to.axes, after, toward)
+  spec new_bottom = reach_denominator(to.axes, after, toward)
+  claim new_bottom > 0 and old_bottom > 0
+  claim new_top * unit_size(to) * old_bottom == old_top * unit_size(from) * new_bottom
+
+  swaps_never_move_a_point(from.axes, to.axes, before, toward)
+  if from.length == to.length {
+    prove new_top == old_top and new_bottom == old_bottom
+  } else {
+    prove new_top == old_top * unit_size(from) by { cases toward }
+    prove new_bottom == old_bottom * unit_size(to) by { cases toward }
+  }
+}

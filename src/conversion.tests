@@ -1,0 +1,26 @@
+import ./rows
+
+fn between(from: Str, to: Str) -> Conversion {
+  Conversion.new(Convention.parse(from), Convention.parse(to))
+}
+
+fn moved(from: Str, to: Str, position: Str) -> Text {
+  "{between(from, to).position(rows.parse_triple(position))}"
+}
+
+test "lengths are scaled without floating-point error" {
+  expect moved("RUB:m", "FRU:cm", "0.07, 1.1, -2.3") == "230, 7, 110"
+  expect moved("RUB:mm", "RUB:m", "1, 0, -1234.5678901234567890123")
+    == "0.001, 0, -1.2345678901234567890123"
+  expect moved("RUB:ft", "RUB:m", "1, 3, 0.1") == "0.3048, 0.9144, 0.03048"
+  expect moved("RUB:ft", "RUB:in", "1, 0.5, 0") == "12, 6, 0"
+}
+
+test "only a length whose digits never end is rounded" {
+  expect moved("RUB:m", "RUB:in", "0.0254, 1, -1") == "1, 39.3700787401575, -39.3700787401575"
+}
+
+test "a unit is never guessed" {
+  expect between("RUB:m", "RUF") fails OneLengthUnit {}
+  expect between("RUB", "RUF:m") fails OneLengthUnit {}
+}
