@@ -30,6 +30,16 @@ pub table Order | first: Axis | second: Axis | third: Axis {
   zyx           | :z          | :y           | :x
 }
 
+// The order that turns about `first` and then about `second`.
+pub fn Order.starting(first: Axis, second: Axis) -> Order {
+  require first != second
+
+  claim result.first == first and result.second == second
+
+  Order.all.first_where(order => order.first == first and order.second == second)
+    else panic("every order is listed")
+}
+
 pub data Angles { order: Order, unit: AngleUnit }
 
 // A code may stop after its axes or its length unit, since positions say nothing of the rest.

@@ -83,11 +83,17 @@ fn Number.nearest_integer(self) -> Integer {
   @numerator.div_rounded(@denominator, :half_even) else panic("a denominator is positive")
 }
 
-pub fn Number.rounded_to_places(self, places: Int) -> Number {
+fn Number.rounded_to_places(self, places: Int) -> Number {
   Number {
     numerator: @shifted(places).nearest_integer(),
     denominator: Integer.from_int(1),
   }.shifted(-places)
+}
+
+// Returns what's left over from the nearest whole number, which is from -0.5 to 0.5.
+pub fn Number.remainder(self) -> F64 {
+  rest = @minus(@rounded_to_places(0))
+  rest.numerator.divide_to_float(rest.denominator) else panic("a half or less fits in a float")
 }
 
 // Rounds to `significant_digits`.

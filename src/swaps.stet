@@ -5,6 +5,8 @@ import ./number { Number }
 // A position, or the angles about the three axes.
 pub data Triple { x: Number, y: Number, z: Number }
 
+pub fn Triple.by_axis(f: fn(Axis) -> Number) -> Triple { Triple { x: f(:x), y: f(:y), z: f(:z) } }
+
 pub fn Triple.at(self, axis: Axis) -> read Number {
   match axis {
     :x => @x
@@ -36,6 +38,8 @@ fn Source.of(from: Axes, direction: Direction) -> Source {
   Source { axis, is_flipped: from.direction(axis) != direction }
 }
 
+fn Source.flipped(self) -> Source { Source { axis: @axis, is_flipped: not @is_flipped } }
+
 fn Source.pick(self, values: Triple) -> Number {
   if @is_flipped { values.at(@axis).negated() } else { values.at(@axis) }
 }
@@ -45,6 +49,13 @@ pub data Swaps { x: Source, y: Source, z: Source }
 
 pub fn Swaps.for_positions(from: Axes, to: Axes) -> Swaps {
   Swaps { x: Source.of(from, to.x), y: Source.of(from, to.y), z: Source.of(from, to.z) }
+}
+
+// A positive angle follows the code's own hand, so a change of hand flips every sign once more.
+pub fn Swaps.for_rotations(from: Axes, to: Axes) -> Swaps {
+  swaps = Swaps.for_positions(from, to)
+  if from.hand() == to.hand() { return swaps }
+  Swaps { x: swaps.x.flipped(), y: swaps.y.flipped(), z: swaps.z.flipped() }
 }
 
 pub fn Swaps.source(self, axis: Axis) -> Source {
@@ -78,4 +89,14 @@ pub proof fn swaps_never_move_a_point(from: Axes, to: Axes, point: Triple, towar
   spec swapped = Swaps.for_positions(from, to).apply(point)
   claim reach_numerator(to, swapped, toward) == reach_numerator(from, point, toward)
   claim reach_denominator(to, swapped, toward) == reach_denominator(from, point, toward)
+}
+
+// Seen from any direction, the turn about that line is as large as it was, and goes the same way.
+// An angle that's positive by the left-hand rule is negative by the right, hence the determinants.
+pub proof fn swaps_never_reverse_a_turn(from: Axes, to: Axes, angles: Triple, toward: Direction) {
+  spec swapped = Swaps.for_rotations(from, to).apply(angles)
+  spec before = reach_numerator(from, angles, toward)
+  claim reach_numerator(to, swapped, toward)
+    == if determinant(to) == determinant(from) { before } else { -before }
+  claim reach_denominator(to, swapped, toward) == reach_denominator(from, angles, toward)
 }

@@ -1,0 +1,113 @@
+// Converts three angles from one convention to another.
+import math { tau }
+import extra/space { EulerOrder, Quat }
+import ./axes { Axes, Axis }
+import ./convention { AngleUnit, Angles, Convention, Order }
+import ./number { Number }
+import ./swaps { Swaps, Triple }
+
+const precise_tau = Number.parse("6.28318530717958647692528676655900576839433879875021164194989")
+  else panic("that's a number")
+
+// Up to this size, `precise_tau` has enough digits to take the whole turns out of an angle.
+const largest_angle = Number.parse("1e30") else panic("that's a number")
+
+pub data AngleTooLarge {}
+
+fn full_turn(unit: AngleUnit) -> Number {
+  match unit {
+    :degrees => Number.of(360)
+    :radians => precise_tau
+  }
+}
+
+// Worked-out angles are rounded, so that the noise of floating point doesn't show.
+pub table worked_out_places(unit: AngleUnit) -> Int {
+  :degrees => 10
+  :radians => 12
+}
+
+table library_order(order: Order) -> EulerOrder {
+  :xyz => :xyz
+  :xzy => :xzy
+  :yxz => :yxz
+  :yzx => :yzx
+  :zxy => :zxy
+  :zyx => :zyx
+}
+
+fn to_radians(angle: Number, unit: AngleUnit) -> F64 {
+  if not angle.abs().is_at_most(largest_angle) { fail AngleTooLarge {} }
+  angle.over(full_turn(unit)).remainder() * tau
+}
+
+fn from_radians(radians: F64, unit: AngleUnit) -> Number {
+  angle = if unit == :degrees { radians.to_degrees() } else { radians }
+  Number.parse(angle.to_fixed(worked_out_places(unit))) else panic("an Euler angle is finite")
+}
+
+// Finds the angles that give the same rotation in another order. The formulas only compare the axes
+// with each other, so they hold for either hand.
+fn reorder(angles: Triple, from: Angles, to: Angles) -> Triple {
+  rotation = Quat.from_euler(
+    library_order(from.order),
+    to_radians(angles.at(from.order.first), from.unit),
+    to_radians(angles.at(from.order.second), from.unit),
+    to_radians(angles.at(from.order.third), from.unit),
+  )
+  (first, second, third) = rotation.to_euler(library_order(to.order))
+  Triple.by_axis(axis => {
+    radians = if axis == to.order.first {
+      first
+    } else if axis == to.order.second {
+      second
+    } else {
+      third
+    }
+
+    from_radians(radians, to.unit)
+  })
+}
+
+pub data RotationChange { from_axes: Axes, from: Angles, to_axes: Axes, to: Angles }
+
+// Returns none unless both codes say how their angles are written.
+pub fn RotationChange.between(from: Convention, to: Convention) -> RotationChange? {
+  RotationChange {
+    from_axes: from.axes,
+    from: try from.angles,
+    to_axes: to.axes,
+    to: try to.angles,
+  }
+}
+
+pub fn RotationChange.swaps(self) -> Swaps { Swaps.for_rotations(@from_axes, @to_axes) }
+
+// The old order, in the new axes' names.
+pub fn RotationChange.swapped_order(self) -> Order {
+  // The turns are about the same lines as before, in the same sequence.
+  claim @to_axes.direction(result.first).line == @from_axes.direction(@from.order.first).line
+  claim @to_axes.direction(result.second).line == @from_axes.direction(@from.order.second).line
+  claim @to_axes.direction(result.third).line == @from_axes.direction(@from.order.third).line
+
+  back = Swaps.for_positions(@to_axes, @from_axes)
+  Order.starting(back.source(@from.order.first).axis, back.source(@from.order.second).axis)
+}
+
+pub fn RotationChange.needs_reordering(self) -> Bool { @swapped_order() != @to.order }
+
+pub fn RotationChange.apply(self, angles: Triple) -> Triple {
+  // Where swaps and signs are enough, nothing else is done.
+  claim if @swapped_order() == @to.order and @from.unit == @to.unit {
+    succeeds and result == Swaps.for_rotations(@from_axes, @to_axes).apply(angles)
+  }
+
+  swapped = @swaps().apply(angles)
+  if @needs_reordering() {
+    return reorder(swapped, Angles { order: @swapped_order(), unit: @from.unit }, @to)
+  }
+
+  if @from.unit == @to.unit { return swapped }
+  scale = full_turn(@to.unit).over(full_turn(@from.unit))
+  swapped.map(angle => angle.times(scale).rounded())
+}

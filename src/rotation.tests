@@ -1,0 +1,132 @@
+import ./axes { Direction }
+import ./rows
+
+fn turned(from: Str, to: Str, angles: Str) -> Text {
+  change = RotationChange.between(Convention.parse(from), Convention.parse(to))
+    else panic("both have angles")
+  "{change.apply(rows.parse_triple(angles))}"
+}
+
+test "in the same order, angles are only swapped and flipped" {
+  // OpenXR to Unity, and to ROS
+  expect turned("RUB:m:yxz:deg", "RUF:m:yxz:deg", "10, 20, 30") == "-10, -20, 30"
+  expect turned("RUB:m:yxz:deg", "FLU:m:zyx:deg", "90, 720.1234567890123456789, 30")
+    == "-30, -90, 720.1234567890123456789"
+}
+
+test "a change of unit is rounded to 15 digits" {
+  expect turned("RUB:m:yxz:deg", "RUB:m:yxz:rad", "0, 90, -180")
+    == "0, 1.5707963267949, -3.14159265358979"
+  expect turned("RUB:m:yxz:rad", "RUB:m:yxz:deg", "1, 1.5707963267948966, 0")
+    == "57.2957795130823, 90, 0"
+}
+
+test "in another order, angles are worked out afresh" {
+  expect turned("RUB:m:yxz:deg", "RUB:m:xyz:deg", "0, 30, 0") == "0, 30, 0"
+  expect turned("RUB:m:yxz:deg", "RUB:m:zyx:deg", "90, 0, 90") == "0, -90, 90"
+  expect turned("RUB:m:yxz:deg", "RUB:m:xyz:rad", "0, 0, 450") == "0, 0, 1.570796326795"
+}
+
+test "whole turns are taken out exactly, and an angle too large for that is refused" {
+  expect turned("RUB:m:yxz:deg", "RUB:m:xyz:deg", "0, 360000000000000000000030, 0") == "0, 30, 0"
+  expect turned("RUB:m:yxz:rad", "RUB:m:xyz:rad", "1e22, 0, 0") == "-1.020177392559, 0, 0"
+  expect turned("RUB:m:yxz:rad", "RUB:m:xyz:rad", "-1.1e30, 0, 0") fails AngleTooLarge {}
+}
+
+// The model turns real arrows, with parts that point right, up and back. It knows nothing of swaps.
+type Arrow = [F64; 3]
+
+table arrow(direction: Direction) -> Arrow {
+  :right   => [1.0, 0.0, 0.0]
+  :left    => [-1.0, 0.0, 0.0]
+  :up      => [0.0, 1.0, 0.0]
+  :down    => [0.0, -1.0, 0.0]
+  :back    => [0.0, 0.0, 1.0]
+  :forward => [0.0, 0.0, -1.0]
+}
+
+fn blend(a: Arrow, of_a: F64, b: Arrow, of_b: F64) -> Arrow {
+  [a[0] * of_a + b[0] * of_b, a[1] * of_a + b[1] * of_b, a[2] * of_a + b[2] * of_b]
+}
+
+// Where the object's own `side` points after the rotation. In either hand, a positive turn about x
+// takes y toward z, one about y takes z toward x, and one about z takes x toward y.
+fn facing(axes: Axes, style: Angles, angles: Triple, side: Direction) -> Arrow {
+  var own = [arrow(axes.x), arrow(axes.y), arrow(axes.z)]
+  for letter in style.order.name.bytes {
+    about = Int(letter - 'x')
+    angle = "{[angles.x, angles.y, angles.z][about]}".to_float() else panic("that's a float")
+    radians = if style.unit == :degrees { angle.to_radians() } else { angle }
+    (a, b) = (own[(about + 1) % 3], own[(about + 2) % 3])
+    own[(about + 1) % 3] = blend(a, radians.cos(), b, radians.sin())
+    own[(about + 2) % 3] = blend(a, -radians.sin(), b, radians.cos())
+  }
+
+  at = [axes.x, axes.y, axes.z].find_where(way => way.line == side.line)
+    else panic("each line is used")
+  blend(own[at], if [axes.x, axes.y, axes.z][at] == side { 1.0 } else { -1.0 }, own[at], 0.0)
+}
+
+fn expect_same_facing(change: RotationChange, before: Triple) {
+  after = change.apply(before)
+  for side in Direction.all {
+    was = facing(change.from_axes, change.from, before, side)
+    now = facing(change.to_axes, change.to, after, side)
+    for part in 0..3 { expect (was[part] - now[part]).abs() < 1e-10 }
+  }
+}
+
+test "a converted rotation faces the same way" (change: RotationChange, x: i16, y: i16, z: i16) {
+  expect_same_facing(change, Triple {
+    x: Number.of(x, 37),
+    y: Number.of(y, 37),
+    z: Number.of(z, 37),
+  })
+}
+
+// An angle at a multiple of 90 degrees, or a power of ten from one, is where gimbal lock lies.
+data NearRightAngle { quarters: Quarters, closeness: Closeness?, is_below: Bool }
+type Quarters = Int where -2 <= it <= 2
+type Closeness = Int where 0 <= it <= 14
+
+fn NearRightAngle.degrees(self) -> Number {
+  right_angle = Number.of(90 * @quarters)
+  closeness = @closeness else return right_angle
+  right_angle.minus(Number.of(if @is_below { 1 } else { -1 }, 10.pow(closeness)))
+}
+
+test "it faces the same way at gimbal lock, and near it" (
+  change: RotationChange,
+  x: NearRightAngle,
+  y: NearRightAngle,
+  z: NearRightAngle,
+) {
+  in_degrees = RotationChange { ..change, from: Angles { ..change.from, unit: :degrees } }
+  expect_same_facing(in_degrees, Triple { x: x.degrees(), y: y.degrees(), z: z.degrees() })
+}
+
+test "it faces the same way when the new order is the one that locks" (
+  change: RotationChange,
+  first: i8,
+  middle: NearRightAngle,
+  last: i8,
+) {
+  order = change.from.order
+  locked = Triple.by_axis(axis => {
+    if axis == order.second {
+      middle.degrees()
+    } else {
+      Number.of(if axis == order.first { first } else { last })
+    }
+  })
+
+  there = RotationChange { ..change, from: Angles { order, unit: :degrees } }
+  back = RotationChange {
+    from_axes: there.to_axes,
+    from: there.to,
+    to_axes: there.from_axes,
+    to: there.from,
+  }
+
+  expect_same_facing(back, there.apply(locked))
+}
