@@ -2,6 +2,7 @@
 import ./axes { Axes, Axis, determinant }
 import ./conversion { Conversion }
 import ./number { significant_digits }
+import ./rotation { RotationChange, worked_out_places }
 import ./swaps { Source, Swaps }
 
 // Gives each new number as a formula, and then in words, with the reason for its sign.
@@ -44,6 +45,49 @@ fn position_lines(conversion: Conversion) -> List<Text> {
   lines + length_lines(conversion)
 }
 
+table turn_reason(is_axis_reversed: Bool, is_hand_changed: Bool) -> Str {
+  false | false => "the axis points the same way"
+  true  | false => "the axis is reversed"
+  false | true  => "the handedness changes"
+  true  | true  => "the reversed axis and the change of handedness cancel"
+}
+
+fn order_lines(change: RotationChange) -> List<Text> {
+  (from, to) = (change.from, change.to)
+  renamed = "  On the new axes, the order {from.order.name} is {change.swapped_order().name}"
+  if not change.needs_reordering() { return ["{renamed}, which is the order that's wanted."] }
+  [
+    "{renamed}, but {to.order.name} is wanted, so swaps aren't enough.",
+    "  After them, three new angles are worked out for the same rotation, and rounded to {worked_out_places(to.unit)} places.",
+    "  If the one about {to.order.second.name} is a right angle (gimbal lock), the one about {to.order.third.name} is set to 0.",
+  ]
+}
+
+fn angle_unit_line(change: RotationChange) -> Text {
+  (from, to) = (change.from.unit, change.to.unit)
+  if from == to { return "  Angles keep their unit." }
+  rounding = if change.needs_reordering() {
+    ""
+  } else {
+    ", and are rounded to {significant_digits} significant digits"
+  }
+
+  "  Angles go from {from.name} to {to.name}{rounding}."
+}
+
+fn rotation_lines(conversion: Conversion) -> List<Text> {
+  change = RotationChange.between(conversion.from, conversion.to) else return []
+  (from, to) = (change.from_axes, change.to_axes)
+  var lines: List<Text> = ["", "Rotations (the angles about x, y and z)"]
+  for axis in Axis.all {
+    source = change.swaps().source(axis)
+    is_axis_reversed = from.direction(source.axis) != to.direction(axis)
+    lines.push(swap_line(axis, source, turn_reason(is_axis_reversed, from.hand() != to.hand())))
+  }
+
+  lines + order_lines(change) + [angle_unit_line(change)]
+}
+
 pub fn of_conversion(conversion: Conversion) -> List<Text> {
   // The second line always says whether one set of axes is a mirror image of the other.
   claim result.size >= 2
@@ -60,5 +104,5 @@ pub fn of_conversion(conversion: Conversion) -> List<Text> {
     "From {from.code()} ({from_hand.title}) to {to.code()} ({to_hand.title})",
     if from_hand == to_hand { "Handedness stays the same." } else { "Handedness CHANGES." },
   ]
-  heading + position_lines(conversion)
+  heading + position_lines(conversion) + rotation_lines(conversion)
 }

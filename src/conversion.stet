@@ -1,6 +1,7 @@
 // Converts poses from one convention to another.
 import ./axes { Direction }
 import ./convention { Convention, LengthUnit }
+import ./rotation { RotationChange }
 import ./swaps { Swaps, Triple, reach_denominator, reach_numerator, swaps_never_move_a_point }
 
 pub data Conversion { from: Convention, to: Convention }
@@ -25,6 +26,21 @@ pub fn Conversion.position(self, position: Triple) -> Triple {
   (from, to) = @length_change() else return swapped
   scale = from.scale_to(to)
   swapped.map(length => length.times(scale))
+}
+
+pub type RotationError = no_angles_in_code | too_large
+
+pub fn RotationError.message(self) -> Text {
+  match self {
+    :no_angles_in_code =>
+      "a rotation needs an order and an angle unit in both codes, as in RUB:m:yxz:deg"
+    :too_large => "an angle beyond 1e30 can't be put in another order"
+  }
+}
+
+pub fn Conversion.rotation(self, angles: Triple) -> Triple {
+  change = RotationChange.between(@from, @to) else fail RotationError.no_angles_in_code
+  change.apply(angles) catch _ { fail RotationError.too_large }
 }
 
 // A code with no length unit is only ever paired with another, so any one size does for both.

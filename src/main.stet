@@ -17,10 +17,14 @@ type Command =
 
 data Convert {
   position: Text?,  // a position to convert
+  rotation: Text?,  // a rotation to convert, as its angles about x, y and z
 }
 
 Command is cli.Cli
-Convert is cli.Cli { position as "-p --position X,Y,Z" }
+
+Convert is cli.Cli {
+  position as "-p --position X,Y,Z", rotation as "-r --rotation X,Y,Z"
+}
 
 // The user gave something that can't be used.
 type BadInput { message: Text }
@@ -46,6 +50,15 @@ fn convert(from: Str, to: Str, options: Convert) {
   if options.position is some(text) {
     position = read_triple("--position", text)
     results.push("Position {position} becomes {conversion.position(position)}")
+  }
+
+  if options.rotation is some(text) {
+    angles = read_triple("--rotation", text)
+    converted = conversion.rotation(angles) catch error {
+      fail BadInput { message: error.message() }
+    }
+
+    results.push("Rotation {angles} becomes {converted}")
   }
 
   print_lines(account.of_conversion(conversion))

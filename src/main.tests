@@ -80,3 +80,57 @@ test "convert refuses what it would have to guess at" with scenarios {
       == refused("--position: expected 3 numbers, but found 2")
   })
 }
+
+test "convert accounts for each swap and sign of a rotation" with scenarios {
+  with_tool(() => {
+    expect run_command("convert RUB:m:yxz:deg FRU:m:zyx:deg -p 1,2,3 -r 10,20,30") == printed("""
+      From RUB:m:yxz:deg (right-handed) to FRU:m:zyx:deg (left-handed)
+      Handedness CHANGES.
+
+      Positions
+        new x = -old z   swapped,   sign flipped  (forward is the opposite of back)
+        new y =  old x   swapped,   sign kept     (both point right)
+        new z =  old y   swapped,   sign kept     (both point up)
+        Lengths keep their unit.
+
+      Rotations (the angles about x, y and z)
+        new x =  old z   swapped,   sign kept     (the reversed axis and the change of handedness cancel)
+        new y = -old x   swapped,   sign flipped  (the handedness changes)
+        new z = -old y   swapped,   sign flipped  (the handedness changes)
+        On the new axes, the order yxz is zyx, which is the order that's wanted.
+        Angles keep their unit.
+
+      Position 1, 2, 3 becomes -3, 1, 2
+      Rotation 10, 20, 30 becomes 30, -10, -20
+      """)
+  })
+}
+
+test "convert says when angles are rounded or worked out afresh" with scenarios {
+  with_tool(() => {
+    expect run_command("convert RUB:m:yxz:deg RUB:m:yxz:rad").stdout
+      .ends_with("  Angles go from degrees to radians, and are rounded to 15 significant digits.\n")
+    expect run_command("convert RUB:m:yxz:deg RDF:m:zyx:rad -r 0,30,0").stdout.ends_with("""
+      Rotations (the angles about x, y and z)
+        new x =  old x   same axis, sign kept     (the axis points the same way)
+        new y = -old y   same axis, sign flipped  (the axis is reversed)
+        new z = -old z   same axis, sign flipped  (the axis is reversed)
+        On the new axes, the order yxz is yxz, but zyx is wanted, so swaps aren't enough.
+        After them, three new angles are worked out for the same rotation, and rounded to 12 places.
+        If the one about y is a right angle (gimbal lock), the one about x is set to 0.
+        Angles go from degrees to radians.
+
+      Rotation 0, 30, 0 becomes 0, -0.523598775598, 0
+
+      """)
+  })
+}
+
+test "a rotation that can't be converted is refused" with scenarios {
+  with_tool(() => {
+    expect run_command("convert RUB:m:yxz:deg RUF:m -r 1,2,3")
+      == refused("a rotation needs an order and an angle unit in both codes, as in RUB:m:yxz:deg")
+    expect run_command("convert RUB:m:yxz:rad RUB:m:xyz:rad -r 1e31,0,0")
+      == refused("an angle beyond 1e30 can't be put in another order")
+  })
+}
