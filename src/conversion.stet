@@ -2,6 +2,7 @@
 import ./axes { Direction }
 import ./convention { Convention, LengthUnit }
 import ./rotation { RotationChange }
+import ./rows { Pose }
 import ./swaps { Swaps, Triple, reach_denominator, reach_numerator, swaps_never_move_a_point }
 
 pub data Conversion { from: Convention, to: Convention }
@@ -41,6 +42,13 @@ pub fn RotationError.message(self) -> Text {
 pub fn Conversion.rotation(self, angles: Triple) -> Triple {
   change = RotationChange.between(@from, @to) else fail RotationError.no_angles_in_code
   change.apply(angles) catch _ { fail RotationError.too_large }
+}
+
+pub fn Conversion.pose(self, pose: Pose) -> Pose {
+  Pose {
+    position: @position(pose.position),
+    rotation: pose.rotation.map(angles => @rotation(angles)),
+  }
 }
 
 // A code with no length unit is only ever paired with another, so any one size does for both.

@@ -4,9 +4,9 @@ import io
 import system
 import ./account
 import ./convention { Convention }
-import ./conversion { Conversion, OneLengthUnit }
+import ./conversion { Conversion, OneLengthUnit, RotationError }
 import ./explain
-import ./rows
+import ./rows { RowError }
 import ./swaps { Triple }
 
 // Explains and converts axis conventions. A code such as RUB:m:yxz:deg says that x, y and z point
@@ -16,14 +16,17 @@ type Command =
   | convert(from: Text, to: Text, Convert)  // convert poses, and account for every swap and sign
 
 data Convert {
-  position: Text?,  // a position to convert
-  rotation: Text?,  // a rotation to convert, as its angles about x, y and z
+  position: Text?,        // a position to convert
+  rotation: Text?,        // a rotation to convert, as its angles about x, y and z
+  file: cli.FileOrDash?,  // convert each line's position, or position and rotation
 }
+  where file is none or (position is none and rotation is none),
+    "--file can't be used with --position or --rotation"
 
 Command is cli.Cli
 
 Convert is cli.Cli {
-  position as "-p --position X,Y,Z", rotation as "-r --rotation X,Y,Z"
+  position as "-p --position X,Y,Z", rotation as "-r --rotation X,Y,Z", file as "-f --file FILE"
 }
 
 // The user gave something that can't be used.
@@ -41,11 +44,32 @@ fn print_lines(lines: [Text]) {
   for line in lines { Console.print(line) }
 }
 
-fn convert(from: Str, to: Str, options: Convert) {
-  conversion = Conversion.new(read_code(from), read_code(to)) catch OneLengthUnit(_) {
-    fail BadInput { message: "give a length unit in both codes, or in neither" }
-  }
+// Calls `handle` for each line that has numbers on it, and adds the line's number to its failure.
+fn each_row(file: cli.FileOrDash, handle: fn(Str) fails RowError | RotationError) {
+  var line_number = 0
+  io.reader_or_stdin(file.path()).each_line(line => {
+    line_number += 1
+    if rows.in_line(line) is some(row) { handle(row) }
+  }) catch error {
+    message = match error {
+      RowError(problem) => "line {line_number}: {problem.message()}"
+      RotationError(problem) => "line {line_number}: {problem.message()}"
+      io.Error(problem) => "{problem}"
+    }
 
+    fail BadInput { message }
+  }
+}
+
+// Nothing is printed until every row has converted, so that half a file can't pass for the whole.
+fn convert_file(conversion: Conversion, file: cli.FileOrDash) {
+  var converted = List<Text>()
+  each_row(file, row => converted.push(conversion.pose(rows.parse_pose(row)).row_like(row)))
+  io.print_error(account.of_conversion(conversion).join("\n"))
+  print_lines(converted)
+}
+
+fn convert_options(conversion: Conversion, options: Convert) {
   var results = List<Text>()
   if options.position is some(text) {
     position = read_triple("--position", text)
@@ -65,6 +89,18 @@ fn convert(from: Str, to: Str, options: Convert) {
   if not results.is_empty() { print_lines([""] + results) }
 }
 
+fn convert(from: Str, to: Str, options: Convert) {
+  conversion = Conversion.new(read_code(from), read_code(to)) catch OneLengthUnit(_) {
+    fail BadInput { message: "give a length unit in both codes, or in neither" }
+  }
+
+  if options.file is some(file) {
+    convert_file(conversion, file)
+  } else {
+    convert_options(conversion, options)
+  }
+}
+
 fn run(command: Command) {
   match command {
     :explain(code) => print_lines(explain.explanation(read_code(code)))
@@ -73,7 +109,7 @@ fn run(command: Command) {
 }
 
 fn main() -> u8 {
-  command = cli.read<Command>("axes") catch error { return cli.report(error) }
+  command = cli.read<Command>("axes", reject_repeats: true) catch error { return cli.report(error) }
   run(command) catch error {
     return io.report(2, "axes: {system.unquoted_line(error.message)}")
   }

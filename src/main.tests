@@ -1,5 +1,5 @@
 // These tests run the real main on a simulated machine.
-import server/scenarios { CommandResult, run_command }
+import server/scenarios { CommandResult, run_command, write_file }
 
 fn with_tool(scene: fn()) { scenarios.run(main, autostart: false, scene) }
 
@@ -132,5 +132,43 @@ test "a rotation that can't be converted is refused" with scenarios {
       == refused("a rotation needs an order and an angle unit in both codes, as in RUB:m:yxz:deg")
     expect run_command("convert RUB:m:yxz:rad RUB:m:xyz:rad -r 1e31,0,0")
       == refused("an angle beyond 1e30 can't be put in another order")
+  })
+}
+
+test "a file's rows go to standard output, and the account to standard error" with scenarios {
+  codes = "RUB:m:yxz:deg RUF:cm:yxz:deg"
+  poses = "# x y z\n1 2 3\r\n\n0.5, 0, -1, 10, 20, 30  # looking up\n1\t2\t3\t0\t0\t0"
+  with_tool(() => {
+    expected = CommandResult {
+      stdout: "100 200 -300\n50,0,100,-10,-20,30\n100 200 -300 0 0 0\n",
+      stderr: run_command("convert {codes}").stdout,
+    }
+
+    expect expected.stderr.contains("Handedness CHANGES.")
+    write_file("poses", poses)
+    expect run_command("convert {codes} --file poses") == expected
+    expect run_command("convert {codes} --file -", input: poses) == expected
+  })
+}
+
+test "a file with a bad line gives no rows at all" with scenarios {
+  with_tool(() => {
+    expect run_command("convert RUB RUF -f -", input: "1 2 3\n\n1 2 3 4\n")
+      == refused("line 3: expected 3 or 6 numbers, but found 4")
+    expect run_command("convert RUB RUF -f -", input: "1 2 NaN\n")
+      == refused(`line 1: expected a number such as -1.5 or 2e-3, but found "NaN"`)
+    expect run_command("convert RUB RUF -f -", input: "1 2 3 4 5 6\n") == refused(
+      "line 1: a rotation needs an order and an angle unit in both codes, as in RUB:m:yxz:deg"
+    )
+    expect run_command("convert RUB RUF -f missing") == refused(`"missing": no such file or folder`)
+  })
+}
+
+test "no value on the command line is silently dropped" with scenarios {
+  with_tool(() => {
+    expect run_command("convert RUB RUF -f - -p 1,2,3")
+      == refused("--file can't be used with --position or --rotation (see --help)")
+    expect run_command("convert RUB RUF -p 1,2,3 -p 4,5,6")
+      == refused("--position was given twice (see --help)")
   })
 }

@@ -24,6 +24,33 @@ pub fn parse_triple(row: Str) -> Triple {
   Triple { x, y, z }
 }
 
+pub data Pose { position: Triple, rotation: Triple? }
+
+pub fn parse_pose(row: Str) -> Pose {
+  numbers = parse_numbers(row)
+  match numbers {
+    [x, y, z] => Pose { position: Triple { x, y, z }, rotation: none }
+    [x, y, z, a, b, c] => Pose {
+      position: Triple { x, y, z },
+      rotation: Triple { x: a, y: b, z: c },
+    }
+    else => fail RowError.wrong_count("3 or 6", numbers.size)
+  }
+}
+
+// Writes the pose with commas or with spaces, whichever `model` has.
+pub fn Pose.row_like(self, model: Str) -> Text {
+  var words = @position.texts()
+  if @rotation is some(angles) { words.append(angles.texts()) }
+  words.join(if model.has(',') { "," } else { " " })
+}
+
+// Returns the part of a file's line that's before any comment, or none if that's blank.
+pub fn in_line(line: [u8]) -> Text? {
+  row = line.cut('#').0.trim()
+  if row.is_empty() { none } else { row.utf8_lossy() }
+}
+
 test "numbers are separated by commas or by spaces" {
   expect "{parse_triple(each("1,-2,.5", " 1 , -2 , .5 ", "1 -2\t.5"))}" == "1, -2, 0.5"
   expect parse_triple("1,5 2,5 3,5") fails :not_a_number("5 2")

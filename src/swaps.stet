@@ -19,8 +19,10 @@ pub fn Triple.map(self, f: fn(Number) -> Number) -> Triple {
   Triple { x: f(@x), y: f(@y), z: f(@z) }
 }
 
+pub fn Triple.texts(self) -> List<Text> { ["{@x}", "{@y}", "{@z}"] }
+
 pub Triple is Shown {
-  fn text(self) -> Text { "{@x}, {@y}, {@z}" }
+  fn text(self) -> Text { @texts().join(", ") }
 }
 
 // The old axis that a new number comes from, and whether its sign changes.
