@@ -1,0 +1,93 @@
+// Finds the conventions that could relate two tools' positions.
+import ./axes { Axes, Direction }
+import ./convention { Convention, LengthUnit }
+import ./conversion { Conversion }
+import ./number { Number }
+import ./swaps { Triple }
+
+// One point, as each of the two tools gave it.
+pub data Sample { first: Triple, second: Triple }
+
+fn all_axes() -> List<Axes> {
+  claim every axes: Axes { result.has(axes) }
+
+  Direction.all.flat_map(x => Direction.all.flat_map(y => Direction.all.filter_map(z => {
+    if x.line != y.line and y.line != z.line and x.line != z.line { Axes { x, y, z } } else { none }
+  })))
+}
+
+// The two tools' length units. If the first's isn't known, samples can't show which unit two tools
+// share, so one pair with no units stands for all of those.
+type Units { first: LengthUnit?, second: LengthUnit? } where (first is none) == (second is none)
+
+spec fn are_possible(known: LengthUnit?, first: LengthUnit?, second: LengthUnit?) -> Bool {
+  if known is none { first is none or first != second } else { first == known }
+}
+
+fn possible_units(known: LengthUnit?) -> List<Units> {
+  claim every units: Units {
+    result.has(units) == are_possible(known, units.first, units.second)
+  }
+
+  if known is not none {
+    return LengthUnit.all.map(second => Units { first: known, second })
+  }
+
+  [Units { first: none, second: none }] + LengthUnit.all.flat_map(first => {
+    LengthUnit.all.filter(second => second != first).map(second => Units { first, second })
+  })
+}
+
+// A conversion that agrees with what's known of the first tool. Positions say nothing of angles.
+spec fn is_candidate(known: Convention, conversion: Conversion) -> Bool {
+  conversion.from.axes == known.axes
+    and conversion.from.angles is none
+    and conversion.to.angles is none
+    and are_possible(known.length, conversion.from.length, conversion.to.length)
+}
+
+fn candidates(known: Convention) -> List<Conversion> {
+  claim every conversion: Conversion { result.has(conversion) == is_candidate(known, conversion) }
+
+  (every_units, every_axes) = (possible_units(known.length), all_axes())
+  prove every conversion: Conversion {
+    if is_candidate(known, conversion) {
+      every_units.has(Units { first: conversion.from.length, second: conversion.to.length })
+        and every_axes.has(conversion.to.axes)
+    }
+  }
+
+  every_units.flat_map(units => every_axes.map(axes => Conversion {
+    from: Convention { axes: known.axes, length: units.first },
+    to: Convention { axes, length: units.second },
+  }))
+}
+
+// How far apart the two tools are on each axis. It's measured in the first tool's unit, so that one
+// tolerance means the same for every candidate.
+fn Sample.misses(self, conversion: Conversion) -> Triple {
+  back = Conversion { from: conversion.to, to: conversion.from }.position(@second)
+  Triple {
+    x: back.x.minus(@first.x).abs(),
+    y: back.y.minus(@first.y).abs(),
+    z: back.z.minus(@first.z).abs(),
+  }
+}
+
+fn Sample.fits(self, conversion: Conversion, tolerance: Number) -> Bool {
+  misses = @misses(conversion)
+  misses.x.is_at_most(tolerance)
+    and misses.y.is_at_most(tolerance)
+    and misses.z.is_at_most(tolerance)
+}
+
+// Returns every conversion from the first tool to the second that all of the samples fit.
+pub fn fitting(known: Convention, samples: [Sample], tolerance: Number) -> List<Conversion> {
+  claim every conversion: Conversion {
+    result.has(conversion)
+      == (is_candidate(known, conversion)
+        and samples.all(sample => sample.fits(conversion, tolerance)))
+  }
+
+  candidates(known).filter(conversion => samples.all(sample => sample.fits(conversion, tolerance)))
+}
