@@ -6,6 +6,9 @@ import ./account
 import ./convention { Convention }
 import ./conversion { Conversion, OneLengthUnit, RotationError }
 import ./explain
+import ./match_report
+import ./matching { Sample }
+import ./number { Number }
 import ./rows { RowError }
 import ./swaps { Triple }
 
@@ -14,6 +17,8 @@ import ./swaps { Triple }
 type Command =
   | explain(code: Text)                     // say what a code means
   | convert(from: Text, to: Text, Convert)  // convert poses, and account for every swap and sign
+  // list the codes that fit lines of X Y Z X Y Z from two tools
+  | match(file: cli.FileOrDash, Match)
 
 data Convert {
   position: Text?,        // a position to convert
@@ -23,7 +28,17 @@ data Convert {
   where file is none or (position is none and rotation is none),
     "--file can't be used with --position or --rotation"
 
+data Match {
+  first: Text?,  // the first tool's code, if it's known
+  // how far off a coordinate may be, in the first tool's unit (default: 1% of its largest)
+  tolerance: Text?,
+}
+
 Command is cli.Cli
+
+Match is cli.Cli {
+  first as "--first CODE", tolerance as "-t --tolerance LENGTH"
+}
 
 Convert is cli.Cli {
   position as "-p --position X,Y,Z", rotation as "-r --rotation X,Y,Z", file as "-f --file FILE"
@@ -101,18 +116,43 @@ fn convert(from: Str, to: Str, options: Convert) {
   }
 }
 
-fn run(command: Command) {
+fn read_tolerance(text: Str) -> Number {
+  if Number.parse(text) is some(tolerance) and Number.of(0).is_at_most(tolerance) {
+    return tolerance
+  }
+
+  fail BadInput { message: "--tolerance has to be a number that's 0 or more" }
+}
+
+// Returns true if any convention fits.
+fn match_samples(file: cli.FileOrDash, options: Match) -> Bool {
+  known = options.first.map(code => read_code(code))
+  tolerance = options.tolerance.map(text => read_tolerance(text))
+  var samples = List<Sample>()
+  each_row(file, row => {
+    (first, second) = rows.parse_two_triples(row)
+    samples.push(Sample { first, second })
+  })
+
+  if samples.is_empty() { fail BadInput { message: "there are no samples to match" } }
+
+  report = match_report.of_samples(samples, known, tolerance)
+  print_lines(report.lines)
+  report.has_fit
+}
+
+// Returns the exit code.
+fn run(command: Command) -> u8 {
   match command {
     :explain(code) => print_lines(explain.explanation(read_code(code)))
     :convert(from, to, options) => convert(from, to, options)
+    :match(file, options) => if not match_samples(file, options) { return 1 }
   }
+
+  0
 }
 
 fn main() -> u8 {
   command = cli.read<Command>("axes", reject_repeats: true) catch error { return cli.report(error) }
-  run(command) catch error {
-    return io.report(2, "axes: {system.unquoted_line(error.message)}")
-  }
-
-  0
+  run(command) catch error { io.report(2, "axes: {system.unquoted_line(error.message)}") }
 }

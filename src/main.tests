@@ -172,3 +172,52 @@ test "no value on the command line is silently dropped" with scenarios {
       == refused("--position was given twice (see --help)")
   })
 }
+
+test "match finds the axes and the unit of noisy samples" with scenarios {
+  with_tool(() => {
+    write_file("pairs", "0.2 1.6 -0.5   50.1 20 159.8\n-1 1.5 0.3   -30 -100.3 150\n")
+    expect run_command("match pairs --first RUB:m") == printed("""
+      1 convention fits 2 samples to within 0.016, in the first tool's unit:
+        first  second  second's x y z  handedness  worst miss
+        RUB:m  FRU:cm  -z +x +y        CHANGES     0.003
+      """)
+    expect run_command("match pairs --first RUB:m --tolerance 0.001") == CommandResult {
+      exit_code: 1,
+      stdout: """
+        No convention fits 2 samples to within 0.001, in the first tool's unit. The nearest is:
+          first  second  second's x y z  handedness  worst miss
+          RUB:m  FRU:cm  -z +x +y        CHANGES     0.003
+        Check that the two tools share an origin, or raise --tolerance.
+
+        """,
+    }
+  })
+}
+
+test "match lists every convention that fits, with the closest first" with scenarios {
+  with_tool(() => {
+    expect run_command("match -", input: "1, 0.001, 2, 1, -0.001, -2") == printed("""
+      2 conventions fit 1 sample to within 0.02, in the first tool's unit:
+        first  second  second's x y z  handedness  worst miss
+        RUB    RDF     +x -y -z        same        0
+        RUB    RUF     +x +y -z        CHANGES     0.002
+      To tell them apart, add a sample whose three coordinates are large, and differ in size.
+      The first tool is taken to be RUB. If it isn't, give its code with --first.
+      That changes the codes, but not the swaps or whether the handedness changes.
+      """)
+    listing = run_command("match -", input: "0 0 0 0 0 0").stdout
+    expect listing.lines().count(line => line.starts_with("  RUB")) == 48 * 21
+  })
+}
+
+test "match refuses bad samples and options" with scenarios {
+  with_tool(() => {
+    expect run_command("match -", input: "# nothing\n") == refused("there are no samples to match")
+    expect run_command("match -", input: "1 2 3")
+      == refused("line 1: expected 6 numbers, but found 3")
+    expect run_command("match - -t -1")
+      == refused("--tolerance has to be a number that's 0 or more")
+    expect run_command("match - --first RFB")
+      == refused(`"RFB": y and z both lie on the forward-back line`)
+  })
+}

@@ -91,3 +91,39 @@ pub fn fitting(known: Convention, samples: [Sample], tolerance: Number) -> List<
 
   candidates(known).filter(conversion => samples.all(sample => sample.fits(conversion, tolerance)))
 }
+
+fn largest(samples: [Sample], size: fn(Sample) -> Number) -> Number {
+  var most = Number.of(0)
+  for sample in samples { most = most.max(size(sample)) }
+  most
+}
+
+// Tracking data is noisy, and its unit may be unknown, so this is 1% of the first tool's largest
+// coordinate.
+pub fn default_tolerance(samples: [Sample]) -> Number {
+  largest(samples, sample => sample.first.largest_size()).times(Number.of(1, 100))
+}
+
+pub data Fit { conversion: Conversion, worst_miss: Number }
+
+pub fn Fit.of(conversion: Conversion, samples: [Sample]) -> Fit {
+  Fit {
+    conversion,
+    worst_miss: largest(samples, sample => sample.misses(conversion).largest_size()),
+  }
+}
+
+// Returns the candidate with the smallest worst miss, or the first of them in a tie.
+pub fn nearest(known: Convention, samples: [Sample]) -> Fit {
+  conversions = candidates(known)
+  var best = Fit.of(conversions[0], samples)
+  for conversion in conversions[1..] {
+    // Most candidates are ruled out by their first sample, without a look at the rest.
+    if samples.all(sample => sample.fits(conversion, best.worst_miss)) {
+      fit = Fit.of(conversion, samples)
+      if not best.worst_miss.is_at_most(fit.worst_miss) { best = fit }
+    }
+  }
+
+  best
+}

@@ -79,3 +79,15 @@ test "a code is listed just when a simple model says that it fits" (
     }
   }
 }
+
+test "no candidate is nearer than the nearest" (
+  known: Convention,
+  first: [Small; 3],
+  second: [Small; 3],
+) {
+  samples = [Sample { first: exact(first), second: exact(second) }, sample("1 2 3", "-2 1 3")]
+  best = nearest(known, samples)
+  listed = fitting(known, samples, best.worst_miss)
+  expect listed.has(best.conversion)
+  expect listed.all(conversion => Fit.of(conversion, samples).worst_miss.equals(best.worst_miss))
+}

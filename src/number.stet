@@ -79,6 +79,10 @@ pub fn Number.is_at_most(self, other: Number) -> Bool {
 
 pub fn Number.equals(self, other: Number) -> Bool { @is_at_most(other) and other.is_at_most(self) }
 
+pub fn Number.max(self, other: Number) -> Number {
+  if @is_at_most(other) { other } else { self }
+}
+
 fn Number.nearest_integer(self) -> Integer {
   @numerator.div_rounded(@denominator, :half_even) else panic("a denominator is positive")
 }
@@ -96,13 +100,13 @@ pub fn Number.remainder(self) -> F64 {
   rest.numerator.divide_to_float(rest.denominator) else panic("a half or less fits in a float")
 }
 
-// Rounds to `significant_digits`.
-pub fn Number.rounded(self) -> Number {
+// Rounds to this many significant digits.
+pub fn Number.rounded(self, digits: Int = significant_digits) -> Number {
   // The lengths of the two parts place the first digit to within one.
   estimate = @numerator.magnitude.decimal().size - @denominator.decimal().size
   is_longer = Number.of(1).is_at_most(@abs().shifted(-estimate))
   whole_digits = if is_longer { estimate + 1 } else { estimate }
-  @rounded_to_places(significant_digits - whole_digits)
+  @rounded_to_places(digits - whole_digits)
 }
 
 // Returns every digit of the number, or none if they never end, as with a third.

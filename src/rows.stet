@@ -45,6 +45,12 @@ pub fn Pose.row_like(self, model: Str) -> Text {
   words.join(if model.has(',') { "," } else { " " })
 }
 
+pub fn parse_two_triples(row: Str) -> (Triple, Triple) {
+  numbers = parse_numbers(row)
+  [x, y, z, a, b, c] = numbers else fail RowError.wrong_count("6", numbers.size)
+  (Triple { x, y, z }, Triple { x: a, y: b, z: c })
+}
+
 // Returns the part of a file's line that's before any comment, or none if that's blank.
 pub fn in_line(line: [u8]) -> Text? {
   row = line.cut('#').0.trim()

@@ -19,6 +19,9 @@ pub fn Triple.map(self, f: fn(Number) -> Number) -> Triple {
   Triple { x: f(@x), y: f(@y), z: f(@z) }
 }
 
+// The size of the number that's furthest from zero.
+pub fn Triple.largest_size(self) -> Number { @x.abs().max(@y.abs()).max(@z.abs()) }
+
 pub fn Triple.texts(self) -> List<Text> { ["{@x}", "{@y}", "{@z}"] }
 
 pub Triple is Shown {
