@@ -1,5 +1,5 @@
 // Converts poses from one convention to another.
-import ./axes { Direction }
+import ./axes { Axes, Axis, Direction }
 import ./convention { Convention, LengthUnit }
 import ./rotation { RotationChange }
 import ./rows { Pose }
@@ -15,6 +15,8 @@ pub fn Conversion.new(from: Convention, to: Convention) -> Conversion {
   if (from.length is none) != (to.length is none) { fail OneLengthUnit {} }
   Conversion { from, to }
 }
+
+pub fn Conversion.reversed(self) -> Conversion { Conversion { from: @to, to: @from } }
 
 // Returns the old unit and the new one, or none if lengths stay as they are.
 pub fn Conversion.length_change(self) -> (LengthUnit, LengthUnit)? {
@@ -66,11 +68,47 @@ pub proof fn position_stays_put(conversion: Conversion, before: Triple, toward: 
   claim new_bottom > 0 and old_bottom > 0
   claim new_top * unit_size(to) * old_bottom == old_top * unit_size(from) * new_bottom
 
-  swaps_never_move_a_point(from.axes, to.axes, before, toward)
-  if from.length == to.length {
-    prove new_top == old_top and new_bottom == old_bottom
-  } else {
-    prove new_top == old_top * unit_size(from) by { cases toward }
-    prove new_bottom == old_bottom * unit_size(to) by { cases toward }
+  reach_is_scaled(conversion, before, toward)
+}
+
+// What a conversion multiplies each numerator by. Its reverse gives the denominators' factor.
+spec fn factor(conversion: Conversion) -> Int {
+  if conversion.from.length == conversion.to.length { 1 } else { unit_size(conversion.from) }
+}
+
+proof fn reach_is_scaled(conversion: Conversion, before: Triple, toward: Direction) {
+  spec (from, to) = (conversion.from.axes, conversion.to.axes)
+  spec after = conversion.position(before)
+  claim reach_numerator(to, after, toward)
+      == reach_numerator(from, before, toward) * factor(conversion) by {
+    cases toward
   }
+
+  claim reach_denominator(to, after, toward)
+      == reach_denominator(from, before, toward) * factor(conversion.reversed()) by {
+    cases toward
+  }
+
+  swaps_never_move_a_point(from, to, before, toward)
+}
+
+// Converting a position there and back gives each coordinate its exact value again.
+pub proof fn converting_back_loses_nothing(conversion: Conversion, position: Triple, axis: Axis) {
+  spec there = conversion.position(position)
+  spec back = conversion.reversed().position(there)
+  spec (before, after) = (position.at(axis), back.at(axis))
+  claim after.numerator.value() * before.denominator.value()
+    == before.numerator.value() * after.denominator.value()
+
+  spec axes = conversion.from.axes
+  spec toward = axes.direction(axis)
+  reach_is_scaled(conversion, position, toward)
+  reach_is_scaled(conversion.reversed(), there, toward)
+  reach_along_axis(axes, position, axis)
+  reach_along_axis(axes, back, axis)
+}
+
+proof fn reach_along_axis(axes: Axes, values: Triple, axis: Axis) {
+  claim reach_numerator(axes, values, axes.direction(axis)) == values.at(axis).numerator.value()
+  claim reach_denominator(axes, values, axes.direction(axis)) == values.at(axis).denominator.value()
 }

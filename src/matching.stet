@@ -1,7 +1,7 @@
 // Finds the conventions that could relate two tools' positions.
 import ./axes { Axes, Direction }
 import ./convention { Convention, LengthUnit }
-import ./conversion { Conversion }
+import ./conversion { Conversion, converting_back_loses_nothing }
 import ./number { Number }
 import ./swaps { Triple }
 
@@ -66,7 +66,7 @@ fn candidates(known: Convention) -> List<Conversion> {
 // How far apart the two tools are on each axis. It's measured in the first tool's unit, so that one
 // tolerance means the same for every candidate.
 fn Sample.misses(self, conversion: Conversion) -> Triple {
-  back = Conversion { from: conversion.to, to: conversion.from }.position(@second)
+  back = conversion.reversed().position(@second)
   Triple {
     x: back.x.minus(@first.x).abs(),
     y: back.y.minus(@first.y).abs(),
@@ -79,6 +79,22 @@ fn Sample.fits(self, conversion: Conversion, tolerance: Number) -> Bool {
   misses.x.is_at_most(tolerance)
     and misses.y.is_at_most(tolerance)
     and misses.z.is_at_most(tolerance)
+}
+
+// If the second tool's position really is the first's, converted, then that conversion fits it at
+// any tolerance. So the true convention is never the one that's left out.
+pub proof fn the_truth_fits(conversion: Conversion, first: Triple, tolerance: Number) {
+  require tolerance.numerator.value() >= 0
+
+  claim Sample { first, second: conversion.position(first) }.fits(conversion, tolerance)
+
+  converting_back_loses_nothing(conversion, first, :x)
+  converting_back_loses_nothing(conversion, first, :y)
+  converting_back_loses_nothing(conversion, first, :z)
+  spec misses = Sample { first, second: conversion.position(first) }.misses(conversion)
+  prove misses.x.numerator.value() == 0
+  prove misses.y.numerator.value() == 0
+  prove misses.z.numerator.value() == 0
 }
 
 // Returns every conversion from the first tool to the second that all of the samples fit.
