@@ -1,0 +1,38 @@
+#!/bin/sh
+# Runs the built program, $PROGRAM, on a long recording. It starts in an empty folder.
+set -eu
+
+# Half an hour of poses at 90 Hz. No number ends in 0, so each should come back exactly as written.
+awk 'function number(limit) {
+  return sprintf("%s%d.%04d%d", rand() < 0.5 ? "-" : "", rand() * limit, rand() * 9999, 1 + rand() * 8)
+}
+BEGIN {
+  srand(1)
+  for (i = 0; i < 162000; i++) print number(3), number(3), number(3), number(80), number(180), number(180)
+}' > poses
+
+# There and back, through a pipe, changes nothing. The change of hand is reported both times.
+"$PROGRAM" convert RUB:m:yxz:deg FRU:cm:zyx:deg --file poses > converted 2> account
+grep -q 'Handedness CHANGES' account
+cat converted | "$PROGRAM" convert FRU:cm:zyx:deg RUB:m:yxz:deg --file - > back 2> account
+grep -q 'Handedness CHANGES' account
+cmp poses back
+
+# Going by way of another order and unit gives the same angles, once they're rounded as they were.
+"$PROGRAM" convert RUB:m:yxz:deg FLU:m:xzy:rad --file poses > reordered 2> account
+"$PROGRAM" convert FLU:m:xzy:rad RUB:m:yxz:deg --file reordered > back 2> account
+paste -d ' ' poses back | awk '{
+  for (i = 1; i <= 6; i++) if (($i - $(i + 6)) ^ 2 > 1e-16) { print "line " NR " differs: " $0; exit 1 }
+}'
+
+# The positions alone give away the convention that they were converted to.
+paste -d ' ' poses converted | cut -d ' ' -f 1-3,7-9 > pairs
+"$PROGRAM" match pairs --tolerance 0 > report
+grep -q '^1 convention fits 162,000 samples' report
+grep -q 'RUB:m  FRU:cm  -z +x +y  *CHANGES  *0$' report
+
+# Output that can't be written isn't a success.
+if [ -w /dev/full ] && "$PROGRAM" explain RUB > /dev/full 2> error; then
+  echo "lost output went unnoticed"
+  exit 1
+fi
