@@ -80,14 +80,10 @@ proof fn reach_is_scaled(conversion: Conversion, before: Triple, toward: Directi
   spec (from, to) = (conversion.from.axes, conversion.to.axes)
   spec after = conversion.position(before)
   claim reach_numerator(to, after, toward)
-      == reach_numerator(from, before, toward) * factor(conversion) by {
-    cases toward
-  }
+    == reach_numerator(from, before, toward) * factor(conversion)
 
   claim reach_denominator(to, after, toward)
-      == reach_denominator(from, before, toward) * factor(conversion.reversed()) by {
-    cases toward
-  }
+    == reach_denominator(from, before, toward) * factor(conversion.reversed())
 
   swaps_never_move_a_point(from, to, before, toward)
 }
