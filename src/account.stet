@@ -59,7 +59,7 @@ fn order_lines(change: RotationChange) -> List<Text> {
   [
     "{renamed}, but {to.order.name} is wanted, so swaps aren't enough.",
     "  After them, three new angles are worked out for the same rotation, and rounded to {worked_out_places(to.unit)} places.",
-    "  If the one about {to.order.second.name} is a right angle (gimbal lock), the one about {to.order.third.name} is set to 0.",
+    "  If the one about {to.order.second.name} is a right angle (gimbal lock), other angles about {to.order.first.name} and {to.order.third.name} would do as well.",
   ]
 }
 

@@ -117,7 +117,7 @@ test "convert says when angles are rounded or worked out afresh" with scenarios 
         new z = -old z   same axis, sign flipped  (the axis is reversed)
         On the new axes, the order yxz is yxz, but zyx is wanted, so swaps aren't enough.
         After them, three new angles are worked out for the same rotation, and rounded to 12 places.
-        If the one about y is a right angle (gimbal lock), the one about x is set to 0.
+        If the one about y is a right angle (gimbal lock), other angles about z and x would do as well.
         Angles go from degrees to radians.
 
       Rotation 0, 30, 0 becomes 0, -0.523598775598, 0

@@ -76,6 +76,17 @@ fn expect_same_facing(change: RotationChange, before: Triple) {
   }
 }
 
+// The middle angle is rounded to 90 here, though the rotation isn't quite locked.
+test "just off gimbal lock, the outer angles still add up" {
+  change = RotationChange.between(
+    Convention.parse("RUB:m:yxz:rad"),
+    Convention.parse("RUB:m:zyx:deg"),
+  ) else panic("both have angles")
+  angles = rows.parse_triple("0.3, 1.570796326795, 0")
+  expect change.apply(angles).y.text() == "90"
+  expect_same_facing(change, angles)
+}
+
 test "a converted rotation faces the same way" (change: RotationChange, x: i16, y: i16, z: i16) {
   expect_same_facing(change, Triple {
     x: Number.of(x, 37),
