@@ -26,3 +26,19 @@ The spec leaves these open. Each has the answer that the program takes.
 4. If the handedness changes, I'm told.
 5. Every convention that fits my samples is listed, and none that doesn't.
 6. The account tells me what was really done to my numbers, including any rounding.
+
+## Other rules
+
+- Axis letters may be in either case. Units and the order have to be in lower case.
+- A length unit in only one of two codes is refused. So is a rotation, unless both codes are whole.
+- Numbers are printed as plain decimals, with no exponent, no trailing zeros and no minus on zero.
+- An exponent beyond ±999, NaN and infinity are refused.
+- Angles that are only swapped, flipped or put in another unit aren't wrapped to one turn. Angles
+  that are worked out for another order are within ±180°, and the middle one is within ±90°.
+- An angle beyond ±1e30 is refused if it has to be put in another order.
+- A file with a bad line gives no rows at all, and the message names the line.
+- A converted row has commas if the original did, and otherwise spaces. Comments and blank lines are
+  dropped, since a comment may describe the old convention.
+- An option can't be repeated, and `--file` can't be used with `--position` or `--rotation`.
+- `match` lists the closest fit first. If nothing fits, it shows the nearest candidate as a miss.
+- In `match`, a pair of codes with no units means that the two tools use the same one.
