@@ -1,6 +1,6 @@
 // Exact fractions. Numbers are read and worked with exactly, so that floating point never changes
 // a user's digits.
-import big { Integer, Nat }
+import big { Integer, Nat, power }
 import system
 
 // How many significant digits a number keeps if it has to be rounded.
@@ -15,9 +15,56 @@ pub fn Number.of(numerator: Int, denominator: Int = 1) -> Number {
   Number { numerator: Integer.from_int(numerator), denominator: Integer.from_int(denominator) }
 }
 
+// The parts of a decimal such as -12.50e3. The exponent is none if it isn't a whole number.
+spec data Written { is_negative: Bool, whole: List<u8>, fraction: List<u8>, exponent: Int? }
+
+spec fn Written.of(text: [u8]) -> Written {
+  (mantissa, after_e) = text.map(letter => letter.lower_ascii()).cut('e')
+  has_sign = mantissa.starts_with("-") or mantissa.starts_with("+")
+  (whole, fraction) = mantissa[Int(has_sign)..].cut('.')
+  Written {
+    is_negative: mantissa.starts_with("-"),
+    whole,
+    fraction: fraction else [],
+    exponent: if after_e is some(exponent) { parsed_int(exponent) } else { 0 },
+  }
+}
+
+spec fn are_digits(text: [u8]) -> Bool {
+  every letter in text { '0' <= letter <= '9' }
+}
+
+pub spec fn is_decimal(text: [u8]) -> Bool {
+  written = Written.of(text)
+  digits = written.whole + written.fraction
+  digits.size > 0
+    and are_digits(digits)
+    and written.exponent is some(exponent)
+    and -999 <= exponent <= 999
+}
+
+// The number is `whole` times ten to the power `places`. A negative `power` counts as 1.
+spec fn Number.is_shift_of(self, whole: Int, places: Int) -> Bool {
+  @numerator.value() * power(10, -places) == whole * power(10, places) * @denominator.value()
+}
+
+// The text is a decimal whose value is exactly this number. So -12.50e3 is -1250 times 10.
+pub spec fn spells(text: [u8], number: Number) -> Bool {
+  written = Written.of(text)
+  size = value_of_digits(written.whole + written.fraction, 10)
+  is_decimal(text)
+    and number.is_shift_of(
+      if written.is_negative { -size } else { size },
+      (written.exponent else 0) - written.fraction.size,
+    )
+}
+
 // Reads a decimal such as 2, -.5 or 1.5e-3. Three digits of exponent cover every 64-bit float, and
 // keep a short word from standing for gigabytes of digits.
 pub fn Number.parse(text: Str) -> Number? {
+  claim (result is not none) == is_decimal(text)
+  claim if result is some(number) { spells(text, number) }
+
   lowered = text.lower_ascii()
   (mantissa, exponent_text) = lowered.cut('e')
   exponent = try (exponent_text else "0").to_int()
@@ -35,6 +82,9 @@ fn power_of_ten(exponent: Size) -> Integer { Integer.from_int(10).pow(exponent) 
 
 // Multiplies by ten to the power `places`.
 fn Number.shifted(self, places: Int) -> Number {
+  claim result.numerator.value() == @numerator.value() * power(10, places)
+  claim result.denominator.value() == @denominator.value() * power(10, -places)
+
   if places >= 0 {
     Number { numerator: @numerator.mul(power_of_ten(places)), denominator: @denominator }
   } else {

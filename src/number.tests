@@ -22,6 +22,22 @@ test "digits that a float would lose are kept" {
   expect reprinted("1e-999") == "0." + "0".repeat(998) + "1"
 }
 
+test "an exponent only moves the point" (digits: [u32], before_point: u8, places: i8) {
+  word = "1{digits.map(group => "{group}").join("")}1"
+  point = Int(before_point) % (word.size + 1)
+  moved = point + places
+  expected = if moved <= 0 {
+    "0.{"0".repeat(-moved)}{word}"
+  } else if moved < word.size {
+    "{word[..moved]}.{word[moved..]}"
+  } else {
+    word.pad_end(moved, '0')
+  }
+
+  sign = each("", "-")
+  expect reprinted("{sign}{word[..point]}.{word[point..]}e{places}") == "{sign}{expected}"
+}
+
 test "a float's text reads back as that float" (float: F64) {
   if float.is_finite() { expect (reprinted("{float}") else "").to_float() == float }
 }
