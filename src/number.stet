@@ -3,6 +3,8 @@
 import big { Integer, Nat, power }
 import system
 
+part proofs/number
+
 // How many significant digits a number keeps if it has to be rounded.
 pub const significant_digits = 15
 
@@ -159,18 +161,67 @@ pub fn Number.rounded(self, digits: Int = significant_digits) -> Number {
   @rounded_to_places(digits - whole_digits)
 }
 
+// The number can be written in full with this many digits after the point.
+pub spec fn Number.ends_within(self, places: Int) -> Bool {
+  @numerator.magnitude.value() * power(10, places) % @denominator.value() == 0
+}
+
+// Writes `whole` with its last `places` digits after the point, and drops any zeros that end those.
+fn with_point(is_negative: Bool, whole: Nat, places: Size) -> Text {
+  claim every number: Number {
+    if number.is_shift_of(if is_negative { -whole.value() } else { whole.value() }, -places) {
+      spells(result, number)
+    }
+  }
+
+  digits = whole.decimal().pad_start(places + 1, '0')
+  point = digits.size - places
+  sign = if is_negative { "-" } else { "" }
+  fraction = digits[point..].trim_end_chars("0")
+  text = if fraction.is_empty() {
+    "{sign}{digits[..point]}"
+  } else {
+    "{sign}{digits[..point]}.{fraction}"
+  }
+
+  proof padding_keeps_value(whole.value(), places + 1)
+  proof plain_parts(text, is_negative, digits[..point], fraction)
+  proof trailing_zeros_multiply(digits, point + fraction.size)
+  prove digits[..point].bytes + fraction.bytes == digits.bytes[..point + fraction.size]
+  spec kept = value_of_digits(digits.bytes[..point + fraction.size], 10)
+  prove every number: Number {
+    if number.is_shift_of(if is_negative { -whole.value() } else { whole.value() }, -places) {
+      spells(text, number)
+    }
+  } by {
+    zeros_cancel(
+      number,
+      if is_negative { -kept } else { kept },
+      fraction.size,
+      places - fraction.size,
+    )
+  }
+
+  text
+}
+
 // Returns every digit of the number, or none if they never end, as with a third.
 fn Number.exact_decimal(self) -> Text? {
+  claim if result is some(text) { spells(text, self) }
+  claim (result is not none) == @ends_within(@denominator.magnitude.bit_length())
+
   // Each place cancels a 2 and a 5, and the denominator has fewer of either than it has bits.
   places = @denominator.magnitude.bit_length()
   division = @abs().shifted(places).numerator.div_rem_floor(@denominator)
     else panic("a denominator is positive")
+  proof big.division_is_unique(
+    @numerator.magnitude.value() * power(10, places),
+    @denominator.value(),
+    division.quotient.value(),
+    division.remainder.value(),
+  )
   if not division.remainder.is_zero() { return none }
-
-  digits = division.quotient.decimal().pad_start(places + 1, '0')
-  point = digits.size - places
-  sign = if @numerator.negative { "-" } else { "" }
-  "{sign}{digits[..point]}.{digits[point..]}".without_trailing_zeros()
+  with_point(@numerator.negative, division.quotient.magnitude, places)
 }
 
 // Returns true if the number can be written in full as a decimal.
@@ -179,6 +230,40 @@ pub fn Number.has_last_digit(self) -> Bool { @exact_decimal() is not none }
 pub Number is Shown {
   // Writes a plain decimal, which is only rounded if its digits never end.
   fn text(self) -> Text {
+    claim every places: Int {
+      if @ends_within(places) { spells(result, self) }
+    }
+
+    claim spells(result, self) or spells(result, @rounded())
+
+    prove every places: Int {
+      if @ends_within(places) { @ends_within(big.bit_size(@denominator.value())) }
+    } by {
+      bits_are_enough_places(self, places)
+    }
+
     @exact_decimal() else @rounded().exact_decimal() else panic("a rounded number's digits end")
   }
+}
+
+// A number that was read from a decimal is printed with all of its digits, under either sign.
+pub proof fn a_decimal_is_never_rounded(text: Str, number: Number) {
+  require spells(text, number)
+
+  claim if number.text() returns printed { spells(printed, number) }
+  claim if number.negated().text() returns printed { spells(printed, number.negated()) }
+
+  spec written = Written.of(text)
+  spec places = written.fraction.size - (written.exponent else 0)
+  spec digits = value_of_digits(written.whole + written.fraction, 10)
+  big.division_is_unique(
+    number.numerator.magnitude.value() * power(10, places),
+    number.denominator.value(),
+    digits * power(10, -places),
+    0,
+  )
+  prove number.ends_within(places) and number.negated().ends_within(places)
+  prove -999 <= places <= text.size + 999
+  bits_are_enough_places(number, places)
+  bits_are_enough_places(number.negated(), places)
 }
