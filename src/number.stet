@@ -139,11 +139,22 @@ fn Number.nearest_integer(self) -> Integer {
   @numerator.div_rounded(@denominator, :half_even) else panic("a denominator is positive")
 }
 
+// The number has at most this many places, and is no more than half of the last one from `exact`.
+spec fn Number.is_nearest(self, exact: Number, places: Int) -> Bool {
+  (top, bottom) = (@numerator.value(), @denominator.value())
+  (exact_top, exact_bottom) = (exact.numerator.value(), exact.denominator.value())
+  error = (top * exact_bottom - exact_top * bottom) * power(10, places)
+  last_place = bottom * exact_bottom * power(10, -places)
+  @is_shift_of(top * power(10, places) / (bottom * power(10, -places)), -places)
+    and -last_place <= 2 * error <= last_place
+}
+
 fn Number.rounded_to_places(self, places: Int) -> Number {
-  Number {
-    numerator: @shifted(places).nearest_integer(),
-    denominator: Integer.from_int(1),
-  }.shifted(-places)
+  claim result.is_nearest(self, places)
+
+  nearest = @shifted(places).nearest_integer()
+  proof nearest_is_near(self, places, nearest.value())
+  Number { numerator: nearest, denominator: Integer.from_int(1) }.shifted(-places)
 }
 
 // Returns what's left over from the nearest whole number, which is from -0.5 to 0.5.
@@ -152,12 +163,32 @@ pub fn Number.remainder(self) -> F64 {
   rest.numerator.divide_to_float(rest.denominator) else panic("a half or less fits in a float")
 }
 
+// Leaving out its sign, the number is at least ten to this power.
+spec fn Number.reaches(self, exponent: Int) -> Bool {
+  @numerator.magnitude.value() * power(10, -exponent) >= @denominator.value() * power(10, exponent)
+}
+
+// The number is `exact`, rounded at the last of this many digits from the first that isn't zero.
+pub spec fn Number.is_rounding_of(self, exact: Number, digits: Int) -> Bool {
+  if exact.numerator.value() == 0 { return @numerator.value() == 0 }
+  any whole_digits: Int {
+    exact.reaches(whole_digits - 1)
+      and not exact.reaches(whole_digits)
+      and @is_nearest(exact, digits - whole_digits)
+  }
+}
+
 // Rounds to this many significant digits.
 pub fn Number.rounded(self, digits: Int = significant_digits) -> Number {
+  claim result.is_rounding_of(self, digits)
+
   // The lengths of the two parts place the first digit to within one.
   estimate = @numerator.magnitude.decimal().size - @denominator.decimal().size
   is_longer = Number.of(1).is_at_most(@abs().shifted(-estimate))
   whole_digits = if is_longer { estimate + 1 } else { estimate }
+  proof if @numerator.value() != 0 { lengths_place_first_digit(self, estimate) }
+  prove is_longer == @reaches(estimate)
+  prove if @numerator.value() != 0 { @reaches(whole_digits - 1) and not @reaches(whole_digits) }
   @rounded_to_places(digits - whole_digits)
 }
 
@@ -234,7 +265,9 @@ pub Number is Shown {
       if @ends_within(places) { spells(result, self) }
     }
 
-    claim spells(result, self) or spells(result, @rounded())
+    claim spells(result, self) or any rounded: Number {
+      spells(result, rounded) and rounded.is_rounding_of(self, significant_digits)
+    }
 
     prove every places: Int {
       if @ends_within(places) { @ends_within(big.bit_size(@denominator.value())) }

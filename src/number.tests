@@ -52,6 +52,12 @@ test "a fraction is only rounded if its digits never end" {
   expect Number.of(1_000_000_000_000_000_000, 3).text() == "333333333333333000"
 }
 
+test "rounding may carry into a new digit" {
+  expect Number.of(29_999_999_999_999_999, 3_000_000_000_000_000).text() == "10"
+  expect Number.of(-9995, 10_000).rounded(3).text() == "-1"
+  expect Number.of(9994, 10_000).rounded(3).text() == "0.999"
+}
+
 test "rounding keeps 15 digits" (numerator: i32, denominator: u16) {
   exact = Number.of(numerator, Int(denominator) + 1)
   rounded = exact.rounded()

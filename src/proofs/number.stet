@@ -105,3 +105,70 @@ proof fn bits_are_enough_places(number: Number, places: Int) {
   big.bit_size_upper_bound(bottom)
   fewer_places_divide(number.numerator.magnitude.value(), bottom, places, big.bit_size(bottom))
 }
+
+proof fn nearest_is_near(exact: Number, places: Int, whole: Int) {
+  spec (up, down) = (power(10, places), power(10, -places))
+  spec (top, bottom) = (exact.numerator.value(), exact.denominator.value())
+
+  require big.is_rounded_quotient(whole, top * up, bottom * down, :half_even)
+
+  claim every rounded: Number {
+    if rounded.numerator.value() == whole * down and rounded.denominator.value() == up {
+      rounded.is_nearest(exact, places)
+    }
+  }
+
+  prove whole * down * up / (up * down) == whole
+  spec error = whole * (bottom * down) - top * up
+  prove -(bottom * down) * up <= 2 * error * up <= bottom * down * up
+  prove (whole * down * bottom - top * up) * up == error * up
+}
+
+proof fn length_bounds_value(whole: Int) {
+  require whole > 0
+
+  claim power(10, decimal(whole).size - 1) <= whole < power(10, decimal(whole).size)
+
+  if whole >= 10 { length_bounds_value(whole / 10) }
+}
+
+// Whether a number reaches a power of ten can be tested with any two exponents that differ by it.
+proof fn reaches_by_any_shift(number: Number, above: Int, below: Int) {
+  require above >= 0, below >= 0
+
+  spec (top, bottom) = (number.numerator.magnitude.value(), number.denominator.value())
+  claim number.reaches(above - below) == (top * power(10, below) >= bottom * power(10, above))
+
+  spec common = min(above, below)
+  big.exponents_add(10, above - common, common)
+  big.exponents_add(10, below - common, common)
+  prove power(10, above - below) == power(10, above - common)
+  prove power(10, below - above) == power(10, below - common)
+  scaling_keeps_order(
+    bottom * power(10, above - common),
+    top * power(10, below - common),
+    power(10, common),
+  )
+}
+
+proof fn scaling_keeps_order(a: Int, b: Int, factor: Int) {
+  require factor > 0
+
+  claim (a <= b) == (a * factor <= b * factor)
+}
+
+proof fn lengths_place_first_digit(number: Number, estimate: Int) {
+  spec (top, bottom) = (number.numerator.magnitude.value(), number.denominator.value())
+  spec (top_size, bottom_size) = (decimal(top).size, decimal(bottom).size)
+
+  require top > 0, estimate == top_size - bottom_size
+
+  claim number.reaches(estimate - 1) and not number.reaches(estimate + 1)
+
+  length_bounds_value(top)
+  length_bounds_value(bottom)
+  reaches_by_any_shift(number, top_size - 1, bottom_size)
+  reaches_by_any_shift(number, top_size, bottom_size - 1)
+  prove top * power(10, bottom_size) >= bottom * power(10, top_size - 1)
+  prove top * power(10, bottom_size - 1) < bottom * power(10, top_size)
+}
