@@ -1,9 +1,12 @@
 // Converts poses from one convention to another.
-import ./axes { Axes, Axis, Direction }
+import ./axes { Axes, Axis, Direction, determinant }
 import ./convention { Convention, LengthUnit }
-import ./rotation { RotationChange }
+import ./rotation { RotationChange, are_same_angles, has_huge_angle }
 import ./rows { Pose }
-import ./swaps { Swaps, Triple, reach_denominator, reach_numerator, swaps_never_move_a_point }
+import ./swaps {
+  Swaps, Triple, reach_denominator, reach_numerator, swaps_never_move_a_point,
+  swaps_never_reverse_a_turn,
+}
 
 pub data Conversion { from: Convention, to: Convention }
   where (from.length is none) == (to.length is none)
@@ -41,32 +44,96 @@ pub fn RotationError.message(self) -> Text {
   }
 }
 
+// Both codes turn about the same lines, in the same sequence.
+pub spec fn Conversion.keeps_sequence(self) -> Bool {
+  @from.angles is some(from)
+    and @to.angles is some(to)
+    and @from.axes.direction(from.order.first).line == @to.axes.direction(to.order.first).line
+    and @from.axes.direction(from.order.second).line == @to.axes.direction(to.order.second).line
+    and @from.axes.direction(from.order.third).line == @to.axes.direction(to.order.third).line
+}
+
+// Seen from any direction, the turn about that line is as large as it was and goes the same way,
+// apart from any change of unit.
+pub spec fn Conversion.is_same_turn(self, before: Triple, after: Triple) -> Bool {
+  (from, to) = (@from.axes, @to.axes)
+  @from.angles is some(old_style) and @to.angles is some(new_style) and any swapped: Triple {
+    are_same_angles(after, swapped, old_style.unit, new_style.unit) and every toward: Direction {
+      reach_numerator(to, swapped, toward) * determinant(to)
+          == reach_numerator(from, before, toward) * determinant(from)
+        and reach_denominator(to, swapped, toward) == reach_denominator(from, before, toward)
+    }
+  }
+}
+
+pub spec fn Conversion.can_turn(self, angles: Triple) -> Bool {
+  @from.angles is not none
+    and @to.angles is not none
+    and (@keeps_sequence() or not has_huge_angle(angles))
+}
+
 pub fn Conversion.rotation(self, angles: Triple) -> Triple {
+  claim succeeds == @can_turn(angles)
+  claim if @keeps_sequence() { succeeds and @is_same_turn(angles, result) }
+
   change = RotationChange.between(@from, @to) else fail RotationError.no_angles_in_code
+  prove @keeps_sequence() == (change.swapped_order() == change.to.order)
+  spec swapped = change.swaps().apply(angles)
+  prove every toward: Direction {
+    reach_numerator(@to.axes, swapped, toward) * determinant(@to.axes)
+        == reach_numerator(@from.axes, angles, toward) * determinant(@from.axes)
+      and reach_denominator(@to.axes, swapped, toward)
+        == reach_denominator(@from.axes, angles, toward)
+  } by {
+    swaps_never_reverse_a_turn(@from.axes, @to.axes, angles, toward)
+    prove @from.axes.hand() == :right or @from.axes.hand() == :left
+    prove @to.axes.hand() == :right or @to.axes.hand() == :left
+  }
+
   change.apply(angles) catch _ { fail RotationError.too_large }
 }
 
 pub fn Conversion.pose(self, pose: Pose) -> Pose {
-  Pose {
-    position: @position(pose.position),
-    rotation: pose.rotation.map(angles => @rotation(angles)),
+  claim succeeds == if pose.rotation is some(angles) { @can_turn(angles) } else { true }
+  claim if succeeds { @is_same_place(pose.position, result.position) }
+
+  // A rotation is never dropped or made up, and is converted just as it would be by itself.
+  claim if succeeds { (result.rotation is none) == (pose.rotation is none) }
+  claim if succeeds and pose.rotation is some(before) and result.rotation is some(after) {
+    @rotation(before) returns alone
+      and after == alone
+      and (not @keeps_sequence() or @is_same_turn(before, after))
   }
+
+  position = @position(pose.position)
+  prove every toward: Direction { @is_as_far(pose.position, position, toward) } by {
+    position_stays_put(self, pose.position, toward)
+  }
+
+  Pose { position, rotation: pose.rotation.map(angles => @rotation(angles)) }
 }
 
 // A code with no length unit is only ever paired with another, so any one size does for both.
 spec fn unit_size(convention: Convention) -> Int { convention.length?.micrometers else 1 }
 
-// In any direction, a converted position is as many micrometers from the origin as it was.
+// In this direction, the two positions are as many micrometers from the origin.
+spec fn Conversion.is_as_far(self, before: Triple, after: Triple, toward: Direction) -> Bool {
+  old_top = reach_numerator(@from.axes, before, toward)
+  old_bottom = reach_denominator(@from.axes, before, toward)
+  new_top = reach_numerator(@to.axes, after, toward)
+  new_bottom = reach_denominator(@to.axes, after, toward)
+  new_bottom > 0
+    and old_bottom > 0
+    and new_top * unit_size(@to) * old_bottom == old_top * unit_size(@from) * new_bottom
+}
+
+pub spec fn Conversion.is_same_place(self, before: Triple, after: Triple) -> Bool {
+  every toward: Direction { @is_as_far(before, after, toward) }
+}
+
+// In any direction, a converted position is as far from the origin as it was.
 pub proof fn position_stays_put(conversion: Conversion, before: Triple, toward: Direction) {
-  spec from = conversion.from
-  spec to = conversion.to
-  spec after = conversion.position(before)
-  spec old_top = reach_numerator(from.axes, before, toward)
-  spec old_bottom = reach_denominator(from.axes, before, toward)
-  spec new_top = reach_numerator(to.axes, after, toward)
-  spec new_bottom = reach_denominator(to.axes, after, toward)
-  claim new_bottom > 0 and old_bottom > 0
-  claim new_top * unit_size(to) * old_bottom == old_top * unit_size(from) * new_bottom
+  claim conversion.is_as_far(before, conversion.position(before), toward)
 
   reach_is_scaled(conversion, before, toward)
 }

@@ -103,6 +103,9 @@ pub fn Number.abs(self) -> Number {
 }
 
 pub fn Number.times(self, other: Number) -> Number {
+  claim result.numerator.value() == @numerator.value() * other.numerator.value()
+  claim result.denominator.value() == @denominator.value() * other.denominator.value()
+
   Number {
     numerator: @numerator.mul(other.numerator),
     denominator: @denominator.mul(other.denominator),
@@ -111,6 +114,9 @@ pub fn Number.times(self, other: Number) -> Number {
 
 pub fn Number.over(self, divisor: Number) -> Number {
   require divisor.numerator.sign() > 0
+
+  // Multiplying by the divisor undoes it.
+  claim result.times(divisor).equals(self)
 
   Number {
     numerator: @numerator.mul(divisor.denominator),

@@ -3,7 +3,7 @@ import math { tau }
 import extra/space { EulerOrder, Quat }
 import ./axes { Axes, Axis }
 import ./convention { AngleUnit, Angles, Convention, Order }
-import ./number { Number }
+import ./number { Number, significant_digits }
 import ./swaps { Swaps, Triple }
 
 const precise_tau = Number.parse("6.28318530717958647692528676655900576839433879875021164194989")
@@ -37,6 +37,8 @@ table library_order(order: Order) -> EulerOrder {
 }
 
 fn to_radians(angle: Number, unit: AngleUnit) -> F64 {
+  claim fails == is_huge(angle)
+
   if not angle.abs().is_at_most(largest_angle) { fail AngleTooLarge {} }
   angle.over(full_turn(unit)).remainder() * tau
 }
@@ -49,6 +51,8 @@ fn from_radians(radians: F64, unit: AngleUnit) -> Number {
 // Finds the angles that give the same rotation in another order. The formulas only compare the axes
 // with each other, so they hold for either hand.
 fn reorder(angles: Triple, from: Angles, to: Angles) -> Triple {
+  claim fails == has_huge_angle(angles)
+
   rotation = Quat.from_euler(
     library_order(from.order),
     to_radians(angles.at(from.order.first), from.unit),
@@ -96,11 +100,35 @@ pub fn RotationChange.swapped_order(self) -> Order {
 
 pub fn RotationChange.needs_reordering(self) -> Bool { @swapped_order() != @to.order }
 
+// The angles are the same but for their unit, and are only rounded if that changes.
+pub spec fn are_same_angles(after: Triple, before: Triple, from: AngleUnit, to: AngleUnit) -> Bool {
+  if from == to { return after == before }
+  scale = full_turn(to).over(full_turn(from))
+  after.x.is_rounding_of(before.x.times(scale), significant_digits)
+    and after.y.is_rounding_of(before.y.times(scale), significant_digits)
+    and after.z.is_rounding_of(before.z.times(scale), significant_digits)
+}
+
+pub spec fn has_huge_angle(angles: Triple) -> Bool {
+  is_huge(angles.x) or is_huge(angles.y) or is_huge(angles.z)
+}
+
+spec fn is_huge(angle: Number) -> Bool {
+  angle.numerator.magnitude.value()
+    > 1_000_000_000_000_000 * 1_000_000_000_000_000 * angle.denominator.value()
+}
+
 pub fn RotationChange.apply(self, angles: Triple) -> Triple {
   // Where swaps and signs are enough, nothing else is done.
   claim if @swapped_order() == @to.order and @from.unit == @to.unit {
     succeeds and result == Swaps.for_rotations(@from_axes, @to_axes).apply(angles)
   }
+
+  claim if @swapped_order() == @to.order {
+    succeeds and are_same_angles(result, @swaps().apply(angles), @from.unit, @to.unit)
+  }
+
+  claim fails == (@swapped_order() != @to.order and has_huge_angle(angles))
 
   swapped = @swaps().apply(angles)
   if @needs_reordering() {

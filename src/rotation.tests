@@ -30,6 +30,7 @@ test "in another order, angles are worked out afresh" {
 test "whole turns are taken out exactly, and an angle too large for that is refused" {
   expect turned("RUB:m:yxz:deg", "RUB:m:xyz:deg", "0, 360000000000000000000030, 0") == "0, 30, 0"
   expect turned("RUB:m:yxz:rad", "RUB:m:xyz:rad", "1e22, 0, 0") == "-1.020177392559, 0, 0"
+  expect turned("RUB:m:yxz:rad", "RUB:m:xyz:rad", "1e30, 0, 0") == "-3.051353329692, 0, 0"
   expect turned("RUB:m:yxz:rad", "RUB:m:xyz:rad", "-1.1e30, 0, 0") fails AngleTooLarge {}
 }
 
