@@ -264,16 +264,18 @@ fn Number.exact_decimal(self) -> Text? {
 // Returns true if the number can be written in full as a decimal.
 pub fn Number.has_last_digit(self) -> Bool { @exact_decimal() is not none }
 
+// The text has the number's exact value, or if its digits never end, its first 15, rounded.
+pub spec fn is_printed(text: [u8], number: Number) -> Bool {
+  spells(text, number)
+    or ((every places: Int { not number.ends_within(places) }) and any rounded: Number {
+      spells(text, rounded) and rounded.is_rounding_of(number, significant_digits)
+    })
+}
+
 pub Number is Shown {
   // Writes a plain decimal, which is only rounded if its digits never end.
   fn text(self) -> Text {
-    claim every places: Int {
-      if @ends_within(places) { spells(result, self) }
-    }
-
-    claim spells(result, self) or any rounded: Number {
-      spells(result, rounded) and rounded.is_rounding_of(self, significant_digits)
-    }
+    claim is_printed(result, self)
 
     prove every places: Int {
       if @ends_within(places) { @ends_within(big.bit_size(@denominator.value())) }
@@ -289,8 +291,13 @@ pub Number is Shown {
 pub proof fn a_decimal_is_never_rounded(text: Str, number: Number) {
   require spells(text, number)
 
-  claim if number.text() returns printed { spells(printed, number) }
-  claim if number.negated().text() returns printed { spells(printed, number.negated()) }
+  claim every printed: Text {
+    if is_printed(printed, number) { spells(printed, number) }
+  }
+
+  claim every printed: Text {
+    if is_printed(printed, number.negated()) { spells(printed, number.negated()) }
+  }
 
   spec written = Written.of(text)
   spec places = written.fraction.size - (written.exponent else 0)

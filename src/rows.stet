@@ -1,6 +1,6 @@
 // Reads numbers that are written in a row.
-import ./number { Number }
-import ./swaps { Triple }
+import ./number { Number, is_decimal, spells }
+import ./swaps { Triple, are_printed }
 
 pub type RowError = not_a_number(Text) | wrong_count(expected: Text, found: Size)
 
@@ -11,14 +11,40 @@ pub fn RowError.message(self) -> Text {
   }
 }
 
+spec fn words_of(row: [u8]) -> List<List<u8>> {
+  if row.has(',') { row.parts(',').map(word => word.trim()) } else { row.word_list() }
+}
+
+spec fn has_only_decimals(row: [u8]) -> Bool {
+  every word in words_of(row) { is_decimal(word) }
+}
+
+// Three of the row's words, from this one on, are exactly the triple's x, y and z.
+pub spec fn holds_triple(row: [u8], at: Int, triple: Triple) -> Bool {
+  words = words_of(row)
+  0 <= at <= words.size - 3
+    and spells(words[at], triple.x)
+    and spells(words[at + 1], triple.y)
+    and spells(words[at + 2], triple.z)
+}
+
 // A row is split at commas or at spaces, and never at both, so that the three numbers with decimal
 // commas in "1,5 2,5 3,5" can't pass for six.
 fn parse_numbers(row: Str) -> List<Number> {
+  claim succeeds == has_only_decimals(row)
+  claim if succeeds {
+    result.size == words_of(row).size
+      and every at, number in result { spells(words_of(row)[at], number) }
+  }
+
   words = if row.has(',') { row.split(',').map(word => word.trim()) } else { row.words().list() }
   words.map(word => Number.parse(word) else fail RowError.not_a_number(word))
 }
 
 pub fn parse_triple(row: Str) -> Triple {
+  claim succeeds == (has_only_decimals(row) and words_of(row).size == 3)
+  claim if succeeds { holds_triple(row, 0, result) }
+
   numbers = parse_numbers(row)
   [x, y, z] = numbers else fail RowError.wrong_count("3", numbers.size)
   Triple { x, y, z }
@@ -27,6 +53,16 @@ pub fn parse_triple(row: Str) -> Triple {
 pub data Pose { position: Triple, rotation: Triple? }
 
 pub fn parse_pose(row: Str) -> Pose {
+  claim succeeds == (has_only_decimals(row) and words_of(row).size is 3 | 6)
+  claim if succeeds { holds_triple(row, 0, result.position) }
+  claim if succeeds {
+    if result.rotation is some(angles) {
+      holds_triple(row, 3, angles)
+    } else {
+      words_of(row).size == 3
+    }
+  }
+
   numbers = parse_numbers(row)
   match numbers {
     [x, y, z] => Pose { position: Triple { x, y, z }, rotation: none }
@@ -40,12 +76,29 @@ pub fn parse_pose(row: Str) -> Pose {
 
 // Writes the pose with commas or with spaces, whichever `model` has.
 pub fn Pose.row_like(self, model: Str) -> Text {
+  spec gap = if model.has(',') { "," } else { " " }
+  claim if @rotation is some(angles) {
+    any words: List<Text> {
+      words.size == 6
+        and are_printed(words[..3], @position)
+        and are_printed(words[3..], angles)
+        and result == words.join(gap)
+    }
+  } else {
+    any words: List<Text> { are_printed(words, @position) and result == words.join(gap) }
+  }
+
   var words = @position.texts()
   if @rotation is some(angles) { words.append(angles.texts()) }
   words.join(if model.has(',') { "," } else { " " })
 }
 
 pub fn parse_two_triples(row: Str) -> (Triple, Triple) {
+  claim succeeds == (has_only_decimals(row) and words_of(row).size == 6)
+  claim if succeeds {
+    holds_triple(row, 0, result.0) and holds_triple(row, 3, result.1)
+  }
+
   numbers = parse_numbers(row)
   [x, y, z, a, b, c] = numbers else fail RowError.wrong_count("6", numbers.size)
   (Triple { x, y, z }, Triple { x: a, y: b, z: c })

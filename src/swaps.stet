@@ -1,6 +1,6 @@
 // The swaps and sign changes that take three numbers from one set of axes to another.
 import ./axes { Axes, Axis, Direction, determinant, overlap }
-import ./number { Number }
+import ./number { Number, a_decimal_is_never_rounded, is_printed, spells }
 
 // A position, or the angles about the three axes.
 pub data Triple { x: Number, y: Number, z: Number }
@@ -22,7 +22,18 @@ pub fn Triple.map(self, f: fn(Number) -> Number) -> Triple {
 // The size of the number that's furthest from zero.
 pub fn Triple.largest_size(self) -> Number { @x.abs().max(@y.abs()).max(@z.abs()) }
 
-pub fn Triple.texts(self) -> List<Text> { ["{@x}", "{@y}", "{@z}"] }
+pub spec fn are_printed(words: [Text], triple: Triple) -> Bool {
+  words.size == 3
+    and is_printed(words[0], triple.x)
+    and is_printed(words[1], triple.y)
+    and is_printed(words[2], triple.z)
+}
+
+pub fn Triple.texts(self) -> List<Text> {
+  claim are_printed(result, self)
+
+  [@x.text(), @y.text(), @z.text()]
+}
 
 pub Triple is Shown {
   fn text(self) -> Text { @texts().join(", ") }
@@ -104,4 +115,25 @@ pub proof fn swaps_never_reverse_a_turn(from: Axes, to: Axes, angles: Triple, to
   claim reach_numerator(to, swapped, toward)
     == if determinant(to) == determinant(from) { before } else { -before }
   claim reach_denominator(to, swapped, toward) == reach_denominator(from, angles, toward)
+}
+
+// Whatever three decimals are read, and however they're swapped and flipped, each is printed with
+// its exact value.
+pub proof fn swaps_never_lose_a_digit(
+  words: [Text; 3],
+  before: Triple,
+  swaps: Swaps,
+  printed: [Text],
+) {
+  require spells(words[0], before.x), spells(words[1], before.y), spells(words[2], before.z)
+
+  spec after = swaps.apply(before)
+
+  require are_printed(printed, after)
+
+  claim spells(printed[0], after.x) and spells(printed[1], after.y) and spells(printed[2], after.z)
+
+  a_decimal_is_never_rounded(words[0], before.x)
+  a_decimal_is_never_rounded(words[1], before.y)
+  a_decimal_is_never_rounded(words[2], before.z)
 }
