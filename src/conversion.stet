@@ -114,10 +114,10 @@ pub fn Conversion.pose(self, pose: Pose) -> Pose {
 }
 
 // A code with no length unit is only ever paired with another, so any one size does for both.
-spec fn unit_size(convention: Convention) -> Int { convention.length?.micrometers else 1 }
+pub spec fn unit_size(convention: Convention) -> Int { convention.length?.micrometers else 1 }
 
 // In this direction, the two positions are as many micrometers from the origin.
-spec fn Conversion.is_as_far(self, before: Triple, after: Triple, toward: Direction) -> Bool {
+pub spec fn Conversion.is_as_far(self, before: Triple, after: Triple, toward: Direction) -> Bool {
   old_top = reach_numerator(@from.axes, before, toward)
   old_bottom = reach_denominator(@from.axes, before, toward)
   new_top = reach_numerator(@to.axes, after, toward)
@@ -171,7 +171,7 @@ pub proof fn converting_back_loses_nothing(conversion: Conversion, position: Tri
   reach_along_axis(axes, back, axis)
 }
 
-proof fn reach_along_axis(axes: Axes, values: Triple, axis: Axis) {
+pub proof fn reach_along_axis(axes: Axes, values: Triple, axis: Axis) {
   claim reach_numerator(axes, values, axes.direction(axis)) == values.at(axis).numerator.value()
   claim reach_denominator(axes, values, axes.direction(axis)) == values.at(axis).denominator.value()
 }

@@ -1,9 +1,14 @@
 // Finds the conventions that could relate two tools' positions.
-import ./axes { Axes, Direction }
+import big
+import ./axes { Axes, Axis, Direction }
 import ./convention { Convention, LengthUnit }
-import ./conversion { Conversion, converting_back_loses_nothing }
+import ./conversion {
+  Conversion, converting_back_loses_nothing, position_stays_put, reach_along_axis, unit_size,
+}
 import ./number { Number }
-import ./swaps { Triple }
+import ./swaps { Triple, reach_denominator, reach_numerator }
+
+part proofs/matching
 
 // One point, as each of the two tools gave it.
 pub data Sample { first: Triple, second: Triple }
@@ -39,7 +44,7 @@ fn possible_units(known: LengthUnit?) -> List<Units> {
 }
 
 // A conversion that agrees with what's known of the first tool. Positions say nothing of angles.
-spec fn is_candidate(known: Convention, conversion: Conversion) -> Bool {
+pub spec fn is_candidate(known: Convention, conversion: Conversion) -> Bool {
   conversion.from.axes == known.axes
     and conversion.from.angles is none
     and conversion.to.angles is none
@@ -63,18 +68,72 @@ fn candidates(known: Convention) -> List<Conversion> {
   }))
 }
 
+// By its code, the second tool's point is at most the tolerance further in this direction than the
+// first's. This compares micrometers, with each fraction multiplied out, and knows nothing of
+// swaps.
+spec fn Sample.is_close(
+  self,
+  conversion: Conversion,
+  tolerance: Number,
+  toward: Direction,
+) -> Bool {
+  (from, to) = (conversion.from, conversion.to)
+  first_top = reach_numerator(from.axes, @first, toward) * unit_size(from)
+  first_bottom = reach_denominator(from.axes, @first, toward)
+  second_top = reach_numerator(to.axes, @second, toward) * unit_size(to)
+  second_bottom = reach_denominator(to.axes, @second, toward)
+  (second_top * first_bottom - first_top * second_bottom) * tolerance.denominator.value()
+    <= tolerance.numerator.value() * unit_size(from) * first_bottom * second_bottom
+}
+
+// What it means to fit: the two tools agree on the point, in each of the six directions.
+spec fn Sample.agrees(self, conversion: Conversion, tolerance: Number) -> Bool {
+  every toward: Direction { @is_close(conversion, tolerance, toward) }
+}
+
+pub spec fn all_agree(samples: [Sample], conversion: Conversion, tolerance: Number) -> Bool {
+  every sample in samples { sample.agrees(conversion, tolerance) }
+}
+
+spec fn are_within(misses: Triple, tolerance: Number) -> Bool {
+  misses.x.is_no_more_than(tolerance)
+    and misses.y.is_no_more_than(tolerance)
+    and misses.z.is_no_more_than(tolerance)
+}
+
 // How far apart the two tools are on each axis. It's measured in the first tool's unit, so that one
 // tolerance means the same for every candidate.
 fn Sample.misses(self, conversion: Conversion) -> Triple {
+  claim every tolerance: Number {
+    @agrees(conversion, tolerance) == are_within(result, tolerance)
+  }
+
   back = conversion.reversed().position(@second)
-  Triple {
+  misses = Triple {
     x: back.x.minus(@first.x).abs(),
     y: back.y.minus(@first.y).abs(),
     z: back.z.minus(@first.z).abs(),
   }
+
+  prove every toward: Direction { conversion.reversed().is_as_far(@second, back, toward) } by {
+    position_stays_put(conversion.reversed(), @second, toward)
+  }
+
+  prove every tolerance: Number {
+    @agrees(conversion, tolerance) == are_within(misses, tolerance)
+  } by {
+    miss_on_axis(self, conversion, tolerance, back, :x, misses.x)
+    miss_on_axis(self, conversion, tolerance, back, :y, misses.y)
+    miss_on_axis(self, conversion, tolerance, back, :z, misses.z)
+    axes_cover_directions(conversion.from.axes)
+  }
+
+  misses
 }
 
 fn Sample.fits(self, conversion: Conversion, tolerance: Number) -> Bool {
+  claim result == @agrees(conversion, tolerance)
+
   misses = @misses(conversion)
   misses.x.is_at_most(tolerance)
     and misses.y.is_at_most(tolerance)
@@ -101,8 +160,7 @@ pub proof fn the_truth_fits(conversion: Conversion, first: Triple, tolerance: Nu
 pub fn fitting(known: Convention, samples: [Sample], tolerance: Number) -> List<Conversion> {
   claim every conversion: Conversion {
     result.has(conversion)
-      == (is_candidate(known, conversion)
-        and samples.all(sample => sample.fits(conversion, tolerance)))
+      == (is_candidate(known, conversion) and all_agree(samples, conversion, tolerance))
   }
 
   candidates(known).filter(conversion => samples.all(sample => sample.fits(conversion, tolerance)))

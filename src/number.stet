@@ -131,7 +131,13 @@ pub fn Number.minus(self, other: Number) -> Number {
   }
 }
 
+pub spec fn Number.is_no_more_than(self, other: Number) -> Bool {
+  @numerator.value() * other.denominator.value() <= other.numerator.value() * @denominator.value()
+}
+
 pub fn Number.is_at_most(self, other: Number) -> Bool {
+  claim result == @is_no_more_than(other)
+
   @numerator.mul(other.denominator).compare(other.numerator.mul(@denominator)) <= 0
 }
 
