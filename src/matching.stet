@@ -166,25 +166,36 @@ pub fn fitting(known: Convention, samples: [Sample], tolerance: Number) -> List<
   candidates(known).filter(conversion => samples.all(sample => sample.fits(conversion, tolerance)))
 }
 
-fn largest(samples: [Sample], size: fn(Sample) -> Number) -> Number {
-  var most = Number.of(0)
-  for sample in samples { most = most.max(size(sample)) }
-  most
-}
-
 // Tracking data is noisy, and its unit may be unknown, so this is 1% of the first tool's largest
 // coordinate.
 pub fn default_tolerance(samples: [Sample]) -> Number {
-  largest(samples, sample => sample.first.largest_size()).times(Number.of(1, 100))
+  var largest = Number.of(0)
+  for sample in samples { largest = largest.max(sample.first.largest_size()) }
+  largest.times(Number.of(1, 100))
 }
 
 pub data Fit { conversion: Conversion, worst_miss: Number }
 
-pub fn Fit.of(conversion: Conversion, samples: [Sample]) -> Fit {
-  Fit {
-    conversion,
-    worst_miss: largest(samples, sample => sample.misses(conversion).largest_size()),
+// The worst miss is the smallest tolerance at which all of the samples fit.
+pub spec fn Fit.is_measured_on(self, samples: [Sample]) -> Bool {
+  every tolerance: Number {
+    @worst_miss.is_no_more_than(tolerance)
+      == (tolerance.numerator.value() >= 0 and all_agree(samples, @conversion, tolerance))
   }
+}
+
+pub fn Fit.of(conversion: Conversion, samples: [Sample]) -> Fit {
+  claim result.conversion == conversion and result.is_measured_on(samples)
+
+  var worst_miss = Number.of(0)
+  for at, sample in samples {
+    invariant Fit { conversion, worst_miss }.is_measured_on(samples[..at])
+
+    misses = sample.misses(conversion)
+    worst_miss = worst_miss.max(misses.x).max(misses.y).max(misses.z)
+  }
+
+  Fit { conversion, worst_miss }
 }
 
 // Returns the candidate with the smallest worst miss, or the first of them in a tie.

@@ -38,6 +38,13 @@ test "a miss of exactly the tolerance fits, in the first tool's unit" {
   expect found("RUB:m", [sample("1 2 3", "100 200 310.000000000000000001")], Number.of(1, 10)) == ""
 }
 
+test "the default tolerance is 1% of the first tool's largest coordinate, wherever it is" {
+  large = sample(each("-50 1 2", "1 -50 2", "1 2 -50", "50 -49 0"), "900 900 900")
+  small = sample("3 4 5", "900 900 900")
+  expect default_tolerance([large, small]).text() == "0.5"
+  expect default_tolerance([small, large]).text() == "0.5"
+}
+
 type Small = Int where -3 <= it <= 3
 
 // The model compares whole micrometers in each direction, and knows nothing of swaps.

@@ -144,6 +144,13 @@ pub fn Number.is_at_most(self, other: Number) -> Bool {
 pub fn Number.equals(self, other: Number) -> Bool { @is_at_most(other) and other.is_at_most(self) }
 
 pub fn Number.max(self, other: Number) -> Number {
+  claim every limit: Number {
+    result.is_no_more_than(limit) == (@is_no_more_than(limit) and other.is_no_more_than(limit))
+  } by {
+    order_is_transitive(self, other, limit)
+    order_is_transitive(other, self, limit)
+  }
+
   if @is_at_most(other) { other } else { self }
 }
 

@@ -172,3 +172,14 @@ proof fn lengths_place_first_digit(number: Number, estimate: Int) {
   prove top * power(10, bottom_size) >= bottom * power(10, top_size - 1)
   prove top * power(10, bottom_size - 1) < bottom * power(10, top_size)
 }
+
+pub proof fn order_is_transitive(a: Number, b: Number, c: Number) {
+  claim if a.is_no_more_than(b) and b.is_no_more_than(c) { a.is_no_more_than(c) }
+
+  spec (a_top, b_top, c_top) = (a.numerator.value(), b.numerator.value(), c.numerator.value())
+  spec (a_bottom, b_bottom, c_bottom) =
+    (a.denominator.value(), b.denominator.value(), c.denominator.value())
+  scaling_keeps_order(a_top * b_bottom, b_top * a_bottom, c_bottom)
+  scaling_keeps_order(b_top * c_bottom, c_top * b_bottom, a_bottom)
+  scaling_keeps_order(a_top * c_bottom, c_top * a_bottom, b_bottom)
+}
