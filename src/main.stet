@@ -138,7 +138,7 @@ fn match_samples(file: cli.FileOrDash, options: Match) -> Bool {
 
   report = match_report.of_samples(samples, known, tolerance)
   print_lines(report.lines)
-  report.has_fit
+  not report.fits.is_empty()
 }
 
 // Returns the exit code.

@@ -1,8 +1,8 @@
 // Says in plain words which conventions fit some samples.
-import unicode
-import ./axes { Axes, Axis }
+import ./axes { Axes, Axis, determinant }
 import ./convention { Convention }
-import ./matching { Fit, Sample }
+import ./conversion { Conversion }
+import ./matching { Fit, Sample, all_agree, is_candidate }
 import ./number { Number }
 import ./swaps { Swaps }
 
@@ -10,25 +10,75 @@ import ./swaps { Swaps }
 // in for a first tool that's unknown.
 const stand_in = Convention { axes: Axes { x: :right, y: :up, z: :back } }
 
-pub data Report { lines: List<Text>, has_fit: Bool }
+pub data Report { lines: List<Text>, fits: List<Fit> }
 
-fn fit_row(fit: Fit) -> List<Text> {
-  (from, to) = (fit.conversion.from, fit.conversion.to)
-  swaps = Swaps.for_positions(from.axes, to.axes)
-  formula = Axis.all.map(axis => {
+// Where the second tool's x, y and z come from, as in "-z +x +y".
+fn formula(conversion: Conversion) -> Text {
+  swaps = Swaps.for_positions(conversion.from.axes, conversion.to.axes)
+  terms = Axis.all.map(axis => {
     source = swaps.source(axis)
     "{if source.is_flipped { "-" } else { "+" }}{source.axis.name}"
   })
 
+  terms.join(" ")
+}
+
+// The first column is as wide as its longest code. In the others, the heading is the widest.
+fn table_line(width: Int, first: Str, second: Str, swaps: Str, hand: Str, miss: Str) -> Text {
+  "  {first.pad_end(width)}  {second.pad_end(6)}  {swaps.pad_end(14)}  {hand.pad_end(10)}  {miss}"
+}
+
+// The line has the fit's two codes, and in the fourth column, whether one mirrors the other.
+spec fn is_row_for(line: [u8], fit: Fit) -> Bool {
+  (from, to) = (fit.conversion.from, fit.conversion.to)
+  hand = if determinant(from.axes) == determinant(to.axes) { "same" } else { "CHANGES" }
+  any width: Int {
+    any miss: Text {
+      line
+        == "  {from.code().pad_end(width)}  {to.code().pad_end(6)}  {formula(fit.conversion).pad_end(14)}  {hand.pad_end(10)}  {miss}"
+    }
+  }
+}
+
+fn fit_row(fit: Fit, width: Int) -> Text {
+  claim is_row_for(result, fit)
+
+  (from, to) = (fit.conversion.from, fit.conversion.to)
   hand = if from.axes.hand() == to.axes.hand() { "same" } else { "CHANGES" }
-  [from.code(), to.code(), formula.join(" "), hand, "{fit.worst_miss.rounded(3)}"]
+  table_line(
+    width,
+    from.code(),
+    to.code(),
+    formula(fit.conversion),
+    hand,
+    fit.worst_miss.rounded(3).text(),
+  )
 }
 
 fn fit_table(fits: [Fit]) -> List<Text> {
-  heading: List<Text> = ["first", "second", "second's x y z", "handedness", "worst miss"]
-  unicode.format_table([heading] + fits.map(fit => fit_row(fit)), [])
-    .lines()
-    .map(line => "  {line}")
+  claim result.size == 1 + fits.size
+  claim every at, fit in fits { is_row_for(result[1 + at], fit) }
+
+  width = max("first".size, fits.map(fit => fit.conversion.from.code().size).max() else 0)
+  heading = table_line(width, "first", "second", "second's x y z", "handedness", "worst miss")
+  [heading] + fits.map(fit => fit_row(fit, width))
+}
+
+// There's a fit for each convention that the samples agree with, and for no other.
+spec fn are_the_fits(fits: [Fit], first: Convention, samples: [Sample], tolerance: Number) -> Bool {
+  (every conversion: Conversion {
+    fits.any(fit => fit.conversion == conversion)
+      == (is_candidate(first, conversion) and all_agree(samples, conversion, tolerance))
+  }) and (every fit in fits { fit.is_measured_on(samples) })
+}
+
+fn closest_first(first: Convention, samples: [Sample], tolerance: Number) -> List<Fit> {
+  claim are_the_fits(result, first, samples, tolerance)
+
+  var fits =
+    matching.fitting(first, samples, tolerance).map(conversion => Fit.of(conversion, samples))
+  fits.sort_with((a, b) => not b.worst_miss.is_at_most(a.worst_miss))
+  fits
 }
 
 fn stand_in_lines(known: Convention?) -> List<Text> {
@@ -40,12 +90,28 @@ fn stand_in_lines(known: Convention?) -> List<Text> {
 }
 
 pub fn of_samples(samples: [Sample], known: Convention?, given_tolerance: Number?) -> Report {
+  claim are_the_fits(
+    result.fits,
+    known else stand_in,
+    samples,
+    given_tolerance else matching.default_tolerance(samples),
+  )
+
+  // Below the count and the heading is a row for each fit, or else a row for the nearest miss.
+  spec end = 2 + max(result.fits.size, 1)
+  claim result.lines.size >= end
+  claim every at, fit in result.fits { is_row_for(result.lines[2 + at], fit) }
+  claim result.fits.is_empty() == result.lines[0].starts_with("No convention fits")
+  claim if result.fits.is_empty() {
+    any miss: Fit { is_row_for(result.lines[2], miss) }
+  }
+
+  // Only rows are indented, so there are no more of them.
+  claim every line in result.lines[end..] { not line.starts_with(" ") }
+
   first = known else stand_in
   tolerance = given_tolerance else matching.default_tolerance(samples)
-  var fits =
-    matching.fitting(first, samples, tolerance).map(conversion => Fit.of(conversion, samples))
-  fits.sort_with((a, b) => not b.worst_miss.is_at_most(a.worst_miss))
-
+  fits = closest_first(first, samples, tolerance)
   question =
     "{samples.size.with_noun("sample", "samples")} to within {tolerance}, in the first tool's unit"
   lines: List<Text> = match fits.size {
@@ -58,5 +124,5 @@ pub fn of_samples(samples: [Sample], known: Convention?, given_tolerance: Number
       + ["To tell them apart, add a sample whose three coordinates are large, and differ in size."]
   }
 
-  Report { lines: lines + stand_in_lines(known), has_fit: not fits.is_empty() }
+  Report { lines: lines + stand_in_lines(known), fits }
 }

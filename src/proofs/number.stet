@@ -173,7 +173,7 @@ proof fn lengths_place_first_digit(number: Number, estimate: Int) {
   prove top * power(10, bottom_size - 1) < bottom * power(10, top_size)
 }
 
-pub proof fn order_is_transitive(a: Number, b: Number, c: Number) {
+proof fn order_is_transitive(a: Number, b: Number, c: Number) {
   claim if a.is_no_more_than(b) and b.is_no_more_than(c) { a.is_no_more_than(c) }
 
   spec (a_top, b_top, c_top) = (a.numerator.value(), b.numerator.value(), c.numerator.value())

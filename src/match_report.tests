@@ -1,0 +1,73 @@
+import ./axes { Direction }
+import ./convention { LengthUnit }
+import ./swaps { Triple }
+
+// The words of each row: two codes, three swaps, the handedness and the worst miss.
+fn rows(report: Report) -> List<List<Text>> {
+  report.lines[2..]
+    .filter(line => line.starts_with("  "))
+    .map(line => line.words().map(word => "{word}"))
+}
+
+type Small = Int where -3 <= it <= 3
+
+fn exact(point: [Small; 3]) -> Triple {
+  Triple { x: Number.of(point[0]), y: Number.of(point[1]), z: Number.of(point[2]) }
+}
+
+test "each row's swaps lead from its first code to its second, and a mirror image CHANGES" {
+  known = Axes.parse(each("RUB", "FRU", "DLF", "LBU"))
+  origin = Sample { first: exact([0, 0, 0]), second: exact([0, 0, 0]) }
+  listed = rows(of_samples([origin], Convention { axes: known, length: :meters }, none))
+  expect Set.of(listed.map(row => row[1])).size == 48 * 5 and listed.size == 48 * 5
+  for row in listed {
+    expect row[0] == "{known.code()}:m"
+    second = Convention.parse(row[1]).axes
+    terms = row[2..5]
+    for at, term in terms {
+      was = [known.x, known.y, known.z][term[1] - 'x']
+      now = [second.x, second.y, second.z][at]
+      expect was.line == now.line and term[0] == if was == now { '+' } else { '-' }
+    }
+
+    // Each minus is a reflection, and so is each pair of axes that's out of order.
+    reflections = terms.count(term => term[0] == '-')
+      + [(0, 1), (0, 2), (1, 2)].count(((a, b)) => terms[a][1] > terms[b][1])
+    expect row[5] == if reflections % 2 == 1 { "CHANGES" } else { "same" }
+  }
+}
+
+test "each fit has one row, with the closest first" (
+  axes: Axes,
+  length: LengthUnit?,
+  first: [Small; 3],
+  second: [Small; 3],
+  slack: Small,
+) {
+  known = Convention { axes, length }
+  samples = [Sample { first: exact(first), second: exact(second) }]
+  tolerance = Number.of(slack.abs())
+  fitting = matching.fitting(known, samples, tolerance)
+  report = of_samples(samples, known, tolerance)
+  listed = rows(report)
+  if fitting.is_empty() {
+    expect listed.map(row => row[1]) == [matching.nearest(known, samples).conversion.to.code()]
+    return
+  }
+
+  expect report.lines[0].starts_with("{fitting.size} convention")
+  expect listed.map(row => "{row[0]} {row[1]}").sorted()
+    == fitting.map(fit => "{fit.from.code()} {fit.to.code()}").sorted()
+  expect listed.map(row => row[6]) == report.fits.map(fit => fit.worst_miss.rounded(3).text())
+  for at in 1..report.fits.size {
+    expect report.fits[at - 1].worst_miss.is_at_most(report.fits[at].worst_miss)
+  }
+}
+
+test "the columns line up under the longest code" {
+  sample = Sample { first: exact([1, 2, 3]), second: exact([1, 2, 3]) }
+  expect of_samples([sample], Convention.parse("RUB:mm"), none).lines[1..] == [
+    "  first   second  second's x y z  handedness  worst miss",
+    "  RUB:mm  RUB:mm  +x +y +z        same        0",
+  ]
+}
