@@ -67,6 +67,11 @@ pub fn CodeError.message(self) -> Text {
 // Units have to be in lower case, since Mm isn't mm. So does the order, since some libraries use
 // its case to choose between moving and fixed axes.
 pub fn Convention.parse(code: Str) -> Convention {
+  // The axes are read from all that's before the first colon, so a line can't be used twice there.
+  claim if succeeds {
+    Axes.parse(code.cut(':').0) returns axes and result.axes == axes
+  }
+
   parts = code.split(':').list()
   if parts.size is not 1 | 2 | 4 { fail CodeError.wrong_shape }
 

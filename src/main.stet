@@ -55,7 +55,11 @@ fn read_triple(option: Str, text: Str) -> Triple {
   rows.parse_triple(text) catch error { fail BadInput { message: "{option}: {error.message()}" } }
 }
 
+spec fn listing(lines: [Text]) -> [u8] { lines.flat_map(line => "{line}\n".bytes) }
+
 fn print_lines(lines: [Text]) {
+  claim io.printed() == listing(lines)
+
   for line in lines { Console.print(line) }
 }
 
@@ -78,6 +82,15 @@ fn each_row(file: cli.FileOrDash, handle: fn(Str) fails RowError | RotationError
 
 // Nothing is printed until every row has converted, so that half a file can't pass for the whole.
 fn convert_file(conversion: Conversion, file: cli.FileOrDash) {
+  // No row is printed until the account has been.
+  claim before Console.print(_) {
+    any account.of_conversion(told) returned lines {
+      told == conversion and any io.print_error(text) returned _ { text == lines.join("\n") }
+    }
+  }
+
+  claim if fails { Console.print never called }
+
   var converted = List<Text>()
   each_row(file, row => converted.push(conversion.pose(rows.parse_pose(row)).row_like(row)))
   io.print_error(account.of_conversion(conversion).join("\n"))
@@ -85,6 +98,13 @@ fn convert_file(conversion: Conversion, file: cli.FileOrDash) {
 }
 
 fn convert_options(conversion: Conversion, options: Convert) {
+  // The output begins with the whole account.
+  claim if succeeds {
+    any account.of_conversion(told) returned lines {
+      told == conversion and io.printed() is some(output) and listing(lines).is_prefix_of(output)
+    }
+  }
+
   var results = List<Text>()
   if options.position is some(text) {
     position = read_triple("--position", text)
@@ -105,6 +125,16 @@ fn convert_options(conversion: Conversion, options: Convert) {
 }
 
 fn convert(from: Str, to: Str, options: Convert) {
+  // However the poses are given, there's an account, and it's for the two codes that were asked
+  // for.
+  claim if succeeds { convert_file returned _ or convert_options returned _ }
+  claim before account.of_conversion(told) {
+    Convention.parse(from) returns old_code
+      and told.from == old_code
+      and Convention.parse(to) returns new_code
+      and told.to == new_code
+  }
+
   conversion = Conversion.new(read_code(from), read_code(to)) catch OneLengthUnit(_) {
     fail BadInput { message: "give a length unit in both codes, or in neither" }
   }
@@ -126,6 +156,13 @@ fn read_tolerance(text: Str) -> Number {
 
 // Returns true if any convention fits.
 fn match_samples(file: cli.FileOrDash, options: Match) -> Bool {
+  // The output is the whole report, and nothing else.
+  claim if succeeds {
+    any match_report.of_samples(_, _, _) returned report {
+      io.printed() == listing(report.lines) and result == (report.fits.size > 0)
+    }
+  }
+
   known = options.first.map(code => read_code(code))
   tolerance = options.tolerance.map(text => read_tolerance(text))
   var samples = List<Sample>()
