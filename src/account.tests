@@ -1,27 +1,194 @@
-import ./convention { Convention }
+// These tests do what the account says, as a reader would, from its words alone.
+import ./arrows { facing }
+import ./axes { Direction }
+import ./convention { AngleUnit, Angles, Convention, LengthUnit, Order }
 import ./number { Number }
 import ./swaps { Triple }
 
-// Does what the three formulas below a heading say, as a reader would, to the numbers 1, 2 and 3.
-fn follow(account: [Text], heading: Str) -> Text {
+const pi = Number.parse("3.14159265358979323846264338327950288") else panic("that's a number")
+
+// The indented lines below a heading.
+fn section(account: [Text], heading: Str) -> List<Text> {
   at = account.find_where(line => line.starts_with(heading)) else panic("the heading is there")
-  account[at + 1..at + 4]
-    .map(line => {
-      formula = line["  new x = ".size.."  new x = -old y".size].trim()
-      formula.replace("old x", "1").replace("old y", "2").replace("old z", "3")
-    })
-    .join(", ")
+  below = account[at + 1..]
+  below[..below.find("") else below.size].map(line => "{line.trim()}")
 }
 
-test "following the account by hand gives the program's answer" (change: RotationChange) {
-  from = Convention { axes: change.from_axes, length: :meters, angles: change.from }
-  to = Convention { axes: change.to_axes, length: :meters, angles: change.to }
-  conversion = Conversion.new(from, to)
-  account = of_conversion(conversion)
-  values = Triple { x: Number.of(1), y: Number.of(2), z: Number.of(3) }
+fn word_after(line: Str, words: Str) -> Text? {
+  rest = try line.cut_text("{words} ").1
+  "{rest.cut(' ').0.trim_end_chars(ascii_set(".,"))}"
+}
 
-  expect follow(account, "Positions") == "{conversion.position(values)}"
-  if not account.any(line => line.contains("rounded")) {
-    expect follow(account, "Rotations") == "{conversion.rotation(values)}"
+fn count_after(line: Str, words: Str) -> Int {
+  word_after(line, words)?.to_int() else panic("a count follows")
+}
+
+// Reads the formula in a line such as "new x = -old z   swapped, …".
+fn source_in(line: Str) -> Source {
+  axis = Axis.from_name(word_after(line, "old") else "") else panic("an axis follows")
+  Source { axis, is_flipped: line.contains("= -old") }
+}
+
+fn follow_swaps(lines: [Text], values: Triple) -> Triple {
+  Triple.by_axis(axis => {
+    line = lines[Int(axis)]
+    expect line.starts_with("new {axis.name} = ")
+    source = source_in(line)
+    if source.is_flipped { values.at(source.axis).negated() } else { values.at(source.axis) }
+  })
+}
+
+// Compares what's printed, since that's where a length is rounded.
+fn expect_printed(answer: Triple, by_hand: Triple) {
+  for axis in Axis.all {
+    printed = Number.parse(answer.at(axis).text()) else panic("that's a number")
+    expect printed.equals(by_hand.at(axis))
+  }
+}
+
+// Some of these have more digits than rounding would keep.
+fn decimals(values: [i32; 3], is_long: Bool) -> Triple {
+  Triple.by_axis(axis => {
+    tail = if is_long { "12345678901234567" } else { "" }
+    Number.parse("{values[Int(axis)] % 400}.{Int(axis) + 1}{tail}") else panic("that's a number")
+  })
+}
+
+test "following the account by hand gives the program's position" (
+  from_axes: Axes,
+  to_axes: Axes,
+  values: [i32; 3],
+  is_long: Bool,
+) {
+  position = decimals(values, is_long)
+  for from in LengthUnit.all {
+    for to in LengthUnit.all {
+      conversion = Conversion.new(
+        Convention { axes: from_axes, length: from },
+        Convention { axes: to_axes, length: to },
+      )
+      lines = section(of_conversion(conversion), "Positions")
+      var by_hand = follow_swaps(lines, position)
+      if lines[3] != "Lengths keep their unit." {
+        expect lines[3].starts_with("Lengths go from {from.name} to {to.name}, so each is ")
+        factor = Number.parse(word_after(lines[3], "by") else "") else panic("a number follows")
+        is_divided = lines[3].contains("divided by")
+        by_hand =
+          by_hand.map(length => if is_divided { length.over(factor) } else { length.times(factor) })
+      }
+
+      if lines.get(4) is some(line) {
+        digits = count_after(line, "A result whose digits never end is rounded to")
+        by_hand = by_hand.map(length => if length.has_last_digit() {
+          length
+        } else {
+          length.rounded(digits)
+        })
+      }
+
+      expect_printed(conversion.position(position), by_hand)
+    }
+  }
+}
+
+// No reader works out new angles by hand, so this checks what the account promises of them.
+fn expect_worked_out(lines: [Text], answer: Triple, swapped: Triple, change: RotationChange) {
+  (axes, to) = (change.to_axes, change.to)
+  places = count_after(lines[4], "rounded to")
+  for text in answer.texts() { expect (text.cut('.').1 else "").size <= places }
+
+  // Each of the three angles may be off by half of its last place.
+  last_place = 10.0.powi(-places)
+  limit = 2.0 * if to.unit == :degrees { last_place.to_radians() } else { last_place }
+  order = Order.from_name(word_after(lines[3], "{change.from.order.name} is") else "")
+    else panic("an order follows")
+  for side in Direction.all {
+    by_hand = facing(axes, Angles { order, unit: change.from.unit }, swapped, side)
+    printed = facing(axes, to, answer, side)
+    for part in 0..3 { expect (by_hand[part] - printed[part]).abs() < limit }
+  }
+
+  letters = to.order.name
+  expect lines[5].starts_with("If the one about {letters[1..2]} is a right angle")
+  expect lines[5].contains("other angles about {letters[..1]} and {letters[2..]} would")
+}
+
+fn expect_rotation_follows(change: RotationChange, angles: Triple) {
+  (from, to) = (change.from, change.to)
+  conversion = Conversion.new(
+    Convention { axes: change.from_axes, length: :meters, angles: from },
+    Convention { axes: change.to_axes, length: :feet, angles: to },
+  )
+  lines = section(of_conversion(conversion), "Rotations")
+  (swapped, answer) = (follow_swaps(lines, angles), conversion.rotation(angles))
+  unit_line = lines[lines.size - 1]
+  keeps_unit = unit_line == "Angles keep their unit."
+  expect keeps_unit == (from.unit == to.unit)
+  expect keeps_unit or unit_line.starts_with("Angles go from {from.unit.name} to {to.unit.name}")
+
+  if lines[3].ends_with("but {to.order.name} is wanted, so swaps aren't enough.") {
+    expect not unit_line.contains("rounded")
+    expect_worked_out(lines, answer, swapped, change)
+    return
+  }
+
+  expect lines.size == 5
+  expect lines[3].ends_with(
+    "{from.order.name} is {to.order.name}, which is the order that's wanted."
+  )
+  if keeps_unit {
+    expect_printed(answer, swapped)
+  } else {
+    digits = count_after(unit_line, "rounded to")
+    scale = if to.unit == :radians { pi.over(Number.of(180)) } else { Number.of(180).over(pi) }
+    expect_printed(answer, swapped.map(angle => angle.times(scale).rounded(digits)))
+  }
+}
+
+// Trying every new order and unit reaches each kind of account, whatever is generated.
+test "following the account by hand gives the program's rotation" (
+  from_axes: Axes,
+  from: Angles,
+  to_axes: Axes,
+  values: [i32; 3],
+  is_long: Bool,
+) {
+  for order in Order.all {
+    for unit in AngleUnit.all {
+      change = RotationChange { from_axes, from, to_axes, to: Angles { order, unit } }
+      expect_rotation_follows(change, decimals(values, is_long))
+    }
+  }
+}
+
+test "the words beside each formula are true" (change: RotationChange) {
+  (from, to) = (change.from_axes, change.to_axes)
+  account = of_conversion(
+    Conversion.new(
+      Convention { axes: from, length: :meters, angles: change.from },
+      Convention { axes: to, length: :meters, angles: change.to },
+    )
+  )
+  is_mirrored = account[1] == "Handedness CHANGES."
+  for axis in Axis.all {
+    moves = section(account, "Positions")[Int(axis)]
+    turns = section(account, "Rotations")[Int(axis)]
+    for line in [moves, turns] {
+      source = source_in(line)
+      expect line.contains(if source.axis == axis { " same axis," } else { " swapped," })
+      expect line.contains(if source.is_flipped { " sign flipped " } else { " sign kept " })
+    }
+
+    (was, now) = (from.direction(source_in(moves).axis), to.direction(axis))
+    expect moves.ends_with(
+      if was == now {
+        "(both point {now.name})"
+      } else {
+        "({now.name} is the opposite of {was.name})"
+      }
+    )
+    expect turns.contains("reversed") == (was != now)
+    expect turns.contains("handedness") == is_mirrored
+    expect turns.contains("cancel") == (was != now and is_mirrored)
   }
 }

@@ -1,3 +1,4 @@
+import ./arrows { facing }
 import ./axes { Direction }
 import ./rows
 
@@ -32,40 +33,6 @@ test "whole turns are taken out exactly, and an angle too large for that is refu
   expect turned("RUB:m:yxz:rad", "RUB:m:xyz:rad", "1e22, 0, 0") == "-1.020177392559, 0, 0"
   expect turned("RUB:m:yxz:rad", "RUB:m:xyz:rad", "1e30, 0, 0") == "-3.051353329692, 0, 0"
   expect turned("RUB:m:yxz:rad", "RUB:m:xyz:rad", "-1.1e30, 0, 0") fails AngleTooLarge {}
-}
-
-// The model turns real arrows, with parts that point right, up and back. It knows nothing of swaps.
-type Arrow = [F64; 3]
-
-table arrow(direction: Direction) -> Arrow {
-  :right   => [1.0, 0.0, 0.0]
-  :left    => [-1.0, 0.0, 0.0]
-  :up      => [0.0, 1.0, 0.0]
-  :down    => [0.0, -1.0, 0.0]
-  :back    => [0.0, 0.0, 1.0]
-  :forward => [0.0, 0.0, -1.0]
-}
-
-fn blend(a: Arrow, of_a: F64, b: Arrow, of_b: F64) -> Arrow {
-  [a[0] * of_a + b[0] * of_b, a[1] * of_a + b[1] * of_b, a[2] * of_a + b[2] * of_b]
-}
-
-// Where the object's own `side` points after the rotation. In either hand, a positive turn about x
-// takes y toward z, one about y takes z toward x, and one about z takes x toward y.
-fn facing(axes: Axes, style: Angles, angles: Triple, side: Direction) -> Arrow {
-  var own = [arrow(axes.x), arrow(axes.y), arrow(axes.z)]
-  for letter in style.order.name.bytes {
-    about = Int(letter - 'x')
-    angle = "{[angles.x, angles.y, angles.z][about]}".to_float() else panic("that's a float")
-    radians = if style.unit == :degrees { angle.to_radians() } else { angle }
-    (a, b) = (own[(about + 1) % 3], own[(about + 2) % 3])
-    own[(about + 1) % 3] = blend(a, radians.cos(), b, radians.sin())
-    own[(about + 2) % 3] = blend(a, -radians.sin(), b, radians.cos())
-  }
-
-  at = [axes.x, axes.y, axes.z].find_where(way => way.line == side.line)
-    else panic("each line is used")
-  blend(own[at], if [axes.x, axes.y, axes.z][at] == side { 1.0 } else { -1.0 }, own[at], 0.0)
 }
 
 fn expect_same_facing(change: RotationChange, before: Triple) {

@@ -1,0 +1,38 @@
+// A model of rotations, for tests. It turns real arrows, and knows nothing of swaps.
+import ./axes { Axes, Direction }
+import ./convention { Angles }
+import ./swaps { Triple }
+
+// The parts point right, up and back.
+pub type Arrow = [F64; 3]
+
+table arrow(direction: Direction) -> Arrow {
+  :right   => [1.0, 0.0, 0.0]
+  :left    => [-1.0, 0.0, 0.0]
+  :up      => [0.0, 1.0, 0.0]
+  :down    => [0.0, -1.0, 0.0]
+  :back    => [0.0, 0.0, 1.0]
+  :forward => [0.0, 0.0, -1.0]
+}
+
+fn blend(a: Arrow, of_a: F64, b: Arrow, of_b: F64) -> Arrow {
+  [a[0] * of_a + b[0] * of_b, a[1] * of_a + b[1] * of_b, a[2] * of_a + b[2] * of_b]
+}
+
+// Where the object's own `side` points after the rotation. In either hand, a positive turn about x
+// takes y toward z, one about y takes z toward x, and one about z takes x toward y.
+pub fn facing(axes: Axes, style: Angles, angles: Triple, side: Direction) -> Arrow {
+  var own = [arrow(axes.x), arrow(axes.y), arrow(axes.z)]
+  for letter in style.order.name.bytes {
+    about = Int(letter - 'x')
+    angle = "{[angles.x, angles.y, angles.z][about]}".to_float() else panic("that's a float")
+    radians = if style.unit == :degrees { angle.to_radians() } else { angle }
+    (a, b) = (own[(about + 1) % 3], own[(about + 2) % 3])
+    own[(about + 1) % 3] = blend(a, radians.cos(), b, radians.sin())
+    own[(about + 2) % 3] = blend(a, -radians.sin(), b, radians.cos())
+  }
+
+  at = [axes.x, axes.y, axes.z].find_where(way => way.line == side.line)
+    else panic("each line is used")
+  blend(own[at], if [axes.x, axes.y, axes.z][at] == side { 1.0 } else { -1.0 }, own[at], 0.0)
+}
