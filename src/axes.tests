@@ -13,7 +13,9 @@ test "a line that's used twice is rejected" {
 
 test "anything but three direction letters is rejected" {
   expect Axes.parse(each("", "RU", "RUBF", "RÜB")) fails :not_three_letters
+  expect Axes.parse("XUB") fails :unknown_letter(:x)
   expect Axes.parse("RXB") fails :unknown_letter(:y)
+  expect Axes.parse("RUX") fails :unknown_letter(:z)
 }
 
 test "well-known conventions have their well-known hands" {

@@ -39,6 +39,16 @@ test "a bad code is refused, with the reason" with scenarios {
       == refused(`"RUD:m:yxz:deg": y and z both lie on the up-down line`)
     expect run_command("explain RUB:yd")
       == refused(`"RUB:yd": the length unit has to be one of mm, cm, m, in, ft`)
+    expect run_command("explain RU") == refused(`"RU": the axes need three letters, such as RUB`)
+    expect run_command("explain RUX")
+      == refused(`"RUX": the letter for z has to be R, L, U, D, F or B`)
+    expect run_command("explain RUB:m:yxz")
+      == refused(`"RUB:m:yxz": a code looks like RUB:m:yxz:deg, RUB:m or RUB`)
+    expect run_command("explain RUB:m:zxz:deg") == refused(
+      `"RUB:m:zxz:deg": the rotation order has to name x, y and z once each, in lower case`
+    )
+    expect run_command("explain RUB:m:yxz:DEG")
+      == refused(`"RUB:m:yxz:DEG": the angle unit has to be deg or rad`)
   })
 }
 

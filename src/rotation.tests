@@ -35,6 +35,17 @@ test "whole turns are taken out exactly, and an angle too large for that is refu
   expect turned("RUB:m:yxz:rad", "RUB:m:xyz:rad", "-1.1e30, 0, 0") fails AngleTooLarge {}
 }
 
+// In radians, the limits are rounded as the angles are.
+fn expect_within_half_a_turn(angles: Triple, style: Angles) {
+  (half, quarter) = match style.unit {
+    :degrees => (Number.of(180), Number.of(90))
+    :radians => (Number.of(3_141_592_653_590, 10.pow(12)), Number.of(1_570_796_326_795, 10.pow(12)))
+  }
+
+  expect angles.largest_size().is_at_most(half)
+  expect angles.at(style.order.second).abs().is_at_most(quarter)
+}
+
 fn expect_same_facing(change: RotationChange, before: Triple) {
   after = change.apply(before)
   for side in Direction.all {
@@ -42,6 +53,8 @@ fn expect_same_facing(change: RotationChange, before: Triple) {
     now = facing(change.to_axes, change.to, after, side)
     for part in 0..3 { expect (was[part] - now[part]).abs() < 1e-10 }
   }
+
+  if change.needs_reordering() { expect_within_half_a_turn(after, change.to) }
 }
 
 // The middle angle is rounded to 90 here, though the rotation isn't quite locked.
