@@ -1,5 +1,6 @@
 // These tests run the real main on a simulated machine.
 import server/scenarios { CommandResult, run_command, write_file }
+import ./axes { Axes }
 
 fn with_tool(scene: fn()) { scenarios.run(main, autostart: false, scene) }
 
@@ -229,5 +230,71 @@ test "match refuses bad samples and options" with scenarios {
       == refused("--tolerance has to be a number that's 0 or more")
     expect run_command("match - --first RFB")
       == refused(`"RFB": y and z both lie on the forward-back line`)
+  })
+}
+
+// A decimal with up to 22 digits, written as the program would write it.
+data Digits { is_negative: Bool, whole: u32, fraction: u32 }
+
+fn Digits.word(self, is_flipped: Bool) -> Text {
+  "{if @is_negative != is_flipped { "-" } else { "" }}{@whole}.{@fraction.zero_pad(11)}7"
+}
+
+// The model moves words about by the letters of two codes, and does no arithmetic.
+fn relabeled(point: [Digits; 3], from: Str, to: Str) -> List<Text> {
+  to.bytes.map(letter => {
+    if from.find(letter) is some(at) { return point[at].word(false) }
+    opposite = "LRDUBF"["RLUDFB".find(letter) else panic("that's a direction")]
+    point[from.find(opposite) else panic("each line is used")].word(true)
+  })
+}
+
+test "between any axes, every digit comes through, and match finds the codes again" (
+  from_axes: Axes,
+  to_axes: Axes,
+  points: [[Digits; 3]; 2],
+) with scenarios {
+  (from, to) = (from_axes.code(), to_axes.code())
+  before = points.map(point => relabeled(point, from, from))
+  after = points.map(point => relabeled(point, from, to))
+  with_tool(() => {
+    converted =
+      run_command("convert {from} {to} -f -", input: before.map(row => row.join(" ")).join("\n"))
+    expect converted.exit_code == 0
+    expect converted.stdout == after.map(row => "{row.join(" ")}\n").join("")
+    expect run_command("convert {from} {to} -p {before[0].join(",")}").stdout
+      .ends_with("\nPosition {before[0].join(", ")} becomes {after[0].join(", ")}\n")
+
+    pairs = [0, 1].map(at => (before[at] + after[at]).join(" ")).join("\n")
+    report = run_command("match - --first {from} -t 0", input: pairs)
+    expect report.exit_code == 0 and report.stdout.contains(" 2 samples to within 0,")
+    row = report.stdout.lines().first_where(line => line.starts_with("  {from}    {to} ")) else ""
+    hand = if converted.stderr.contains("Handedness CHANGES.") { "CHANGES" } else { "same" }
+    expect row.words().list().last_items(2).join(" ") == "{hand} 0"
+  })
+}
+
+test "a file's poses are converted as the options' are" with scenarios {
+  codes =
+    "RUB:m:yxz:deg {each("FRU:in:zyx:deg", "FRU:m:zyx:rad", "DLF:mm:xyz:deg", "RDF:ft:zxy:rad")}"
+  with_tool(() => {
+    lines = run_command("convert {codes} -p 0.1,-2,3 -r 10,-20,130").stdout
+      .lines()
+      .last_items(2)
+      .map(line => (line.cut_text(" becomes ").1 else "").replace(",", ""))
+    expect run_command("convert {codes} -f -", input: "0.1 -2 3 10 -20 130").stdout
+      == "{lines.join(" ")}\n"
+  })
+}
+
+test "any one sample can rule a convention out" with scenarios {
+  var samples: List<Text> = ["1 0 2 1 0 -2", "3 0 1 3 0 -1"]
+  samples.insert(each(0..=2), "0 2 0 0 -2 0")
+  with_tool(() => {
+    expect run_command("match - --first RUB:m", input: samples.join("\n")) == printed("""
+      1 convention fits 3 samples to within 0.03, in the first tool's unit:
+        first  second  second's x y z  handedness  worst miss
+        RUB:m  RDF:m   +x -y -z        same        0
+      """)
   })
 }
