@@ -37,8 +37,10 @@ The spec leaves these open. Each has the answer that the program takes.
   that are worked out for another order are within ±180°, and the middle one is within ±90°.
 - An angle beyond ±1e30 is refused if it has to be put in another order.
 - A file with a bad line gives no rows at all, and the message names the line.
+- Lines end with LF or CR LF. A CR in the middle of a line is refused, even in a comment.
 - A converted row has commas if the original did, and otherwise spaces. Comments and blank lines are
   dropped, since a comment may describe the old convention.
 - An option can't be repeated, and `--file` can't be used with `--position` or `--rotation`.
 - `match` lists the closest fit first. If nothing fits, it shows the nearest candidate as a miss.
+  The worst miss is shown to 3 significant digits, but is compared with the tolerance exactly.
 - In `match`, a pair of codes with no units means that the two tools use the same one.

@@ -175,6 +175,16 @@ test "a file with a bad line gives no rows at all" with scenarios {
   })
 }
 
+test "lines that end with CR alone are refused, and not run together" with scenarios {
+  command = each("convert RUB:m:yxz:deg RUF:m:yxz:deg -f -", "match -")
+  lines = each("1 2 3\r4 5 6\r", "# x y z\r1 2 3 4 5 6\r", "1 2 3 4 5 6 # first\r6 5 4 3 2 1")
+  with_tool(() => {
+    expect run_command(command, input: lines)
+      == refused("line 1: a line has to end with LF or CR LF, and not with CR alone")
+    expect run_command(command, input: "1 2 3 1 2 3\r\r\n1 2 3 1 2 3\r").exit_code == 0
+  })
+}
+
 test "no value on the command line is silently dropped" with scenarios {
   with_tool(() => {
     expect run_command("convert RUB RUF -f - -p 1,2,3")

@@ -2,12 +2,13 @@
 import ./number { Number, is_decimal, spells }
 import ./swaps { Triple, are_printed }
 
-pub type RowError = not_a_number(Text) | wrong_count(expected: Text, found: Size)
+pub type RowError = not_a_number(Text) | wrong_count(expected: Text, found: Size) | lone_return
 
 pub fn RowError.message(self) -> Text {
   match self {
     :not_a_number(word) => "expected a number such as -1.5 or 2e-3, but found \"{word}\""
     :wrong_count(expected, found) => "expected {expected} numbers, but found {found}"
+    :lone_return => "a line has to end with LF or CR LF, and not with CR alone"
   }
 }
 
@@ -106,6 +107,10 @@ pub fn parse_two_triples(row: Str) -> (Triple, Triple) {
 
 // Returns the part of a file's line that's before any comment, or none if that's blank.
 pub fn in_line(line: [u8]) -> Text? {
+  // Lines that end with CR alone arrive as one. Two positions would then pass for a pose, and a
+  // comment would hide every row after it.
+  if line.trim_end().has('\r') { fail RowError.lone_return }
+
   row = line.cut('#').0.trim()
   if row.is_empty() { none } else { row.utf8_lossy() }
 }
