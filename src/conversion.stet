@@ -77,7 +77,6 @@ pub fn Conversion.rotation(self, angles: Triple) -> Triple {
   claim if @keeps_sequence() { succeeds and @is_same_turn(angles, result) }
 
   change = RotationChange.between(@from, @to) else fail RotationError.no_angles_in_code
-  prove @keeps_sequence() == (change.swapped_order() == change.to.order)
   spec swapped = change.swaps().apply(angles)
   prove every toward: Direction {
     reach_numerator(@to.axes, swapped, toward) * determinant(@to.axes)
@@ -86,8 +85,6 @@ pub fn Conversion.rotation(self, angles: Triple) -> Triple {
         == reach_denominator(@from.axes, angles, toward)
   } by {
     swaps_never_reverse_a_turn(@from.axes, @to.axes, angles, toward)
-    prove @from.axes.hand() == :right or @from.axes.hand() == :left
-    prove @to.axes.hand() == :right or @to.axes.hand() == :left
   }
 
   change.apply(angles) catch _ { fail RotationError.too_large }

@@ -1,5 +1,4 @@
 // Finds the conventions that could relate two tools' positions.
-import big
 import ./axes { Axes, Axis, Direction }
 import ./convention { Convention, LengthUnit }
 import ./conversion {

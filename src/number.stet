@@ -146,9 +146,6 @@ pub fn Number.equals(self, other: Number) -> Bool { @is_at_most(other) and other
 pub fn Number.max(self, other: Number) -> Number {
   claim every limit: Number {
     result.is_no_more_than(limit) == (@is_no_more_than(limit) and other.is_no_more_than(limit))
-  } by {
-    order_is_transitive(self, other, limit)
-    order_is_transitive(other, self, limit)
   }
 
   if @is_at_most(other) { other } else { self }
@@ -206,7 +203,6 @@ pub fn Number.rounded(self, digits: Int = significant_digits) -> Number {
   is_longer = Number.of(1).is_at_most(@abs().shifted(-estimate))
   whole_digits = if is_longer { estimate + 1 } else { estimate }
   proof if @numerator.value() != 0 { lengths_place_first_digit(self, estimate) }
-  prove is_longer == @reaches(estimate)
   prove if @numerator.value() != 0 { @reaches(whole_digits - 1) and not @reaches(whole_digits) }
   @rounded_to_places(digits - whole_digits)
 }
@@ -237,7 +233,6 @@ fn with_point(is_negative: Bool, whole: Nat, places: Size) -> Text {
   proof padding_keeps_value(whole.value(), places + 1)
   proof plain_parts(text, is_negative, digits[..point], fraction)
   proof trailing_zeros_multiply(digits, point + fraction.size)
-  prove digits[..point].bytes + fraction.bytes == digits.bytes[..point + fraction.size]
   spec kept = value_of_digits(digits.bytes[..point + fraction.size], 10)
   prove every number: Number {
     if number.is_shift_of(if is_negative { -whole.value() } else { whole.value() }, -places) {
@@ -321,8 +316,5 @@ pub proof fn a_decimal_is_never_rounded(text: Str, number: Number) {
     digits * power(10, -places),
     0,
   )
-  prove number.ends_within(places) and number.negated().ends_within(places)
   prove -999 <= places <= text.size + 999
-  bits_are_enough_places(number, places)
-  bits_are_enough_places(number.negated(), places)
 }

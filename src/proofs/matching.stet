@@ -47,9 +47,6 @@ proof fn same_length_compares_alike(
   spec other_over = (other_top * mark_bottom - mark_top * unit * other_bottom) * slack_bottom
     - slack_top * unit * mark_bottom * other_bottom
   claim (over <= 0) == (other_over <= 0)
-
-  big.multiply_both_sides(mark_bottom * slack_bottom, top * unit * other_bottom, other_top * bottom)
-  prove over * (unit * other_bottom) == other_over * bottom
 }
 
 // The miss on one of the first tool's axes settles both of the directions along that axis.

@@ -11,7 +11,6 @@ proof fn padding_keeps_value(whole: Int, width: Int) {
   spec padded = decimal(whole).pad_start(width, '0')
   claim are_digits(padded) and value_of_digits(padded, 10) == whole
 
-  decimal_back(whole)
   leading_zeros_add_nothing(width - decimal(whole).char_count(), decimal(whole))
 }
 
@@ -35,18 +34,6 @@ proof fn plain_parts(text: [u8], is_negative: Bool, whole: [u8], fraction: [u8])
   claim Written.of(text) == Written { is_negative, whole, fraction, exponent: 0 }
 
   prove every letter in text { letter == '-' or letter == '.' or '0' <= letter <= '9' }
-  prove text.map(letter => letter.lower_ascii()) == text
-  prove text.find('e') is none
-  prove text.starts_with("-") == is_negative
-  prove not text.starts_with("+")
-
-  spec unsigned = text[Int(is_negative)..]
-  prove unsigned == whole + (if fraction.size == 0 { [] } else { ".".bytes + fraction })
-  prove if fraction.size == 0 {
-    unsigned.find('.') is none
-  } else {
-    unsigned.find('.') == some(whole.size)
-  }
 }
 
 proof fn zeros_cancel(number: Number, whole: Int, places: Int, zeros: Int) {
@@ -66,23 +53,19 @@ proof fn fewer_places_divide(top: Int, bottom: Int, places: Int, enough: Int) {
   claim top * power(10, enough) % bottom == 0
 
   quotient = top * power(10, places) / bottom
-  prove top * power(10, places) == quotient * bottom
-  if places <= 0 {
-    big.division_is_unique(top * power(10, enough), bottom, quotient * power(10, enough), 0)
-  } else if bottom % 2 == 0 or bottom % 5 == 0 {
+  if places <= 0 { return }
+  if bottom % 2 == 0 or bottom % 5 == 0 {
     factor = if bottom % 2 == 0 { 2 } else { 5 }
     (new_top, new_bottom) = (top * (10 / factor), bottom / factor)
     prove new_top * power(10, places - 1) == quotient * new_bottom
-    big.division_is_unique(new_top * power(10, places - 1), new_bottom, quotient, 0)
     fewer_places_divide(new_top, new_bottom, places - 1, enough - 1)
     new_quotient = new_top * power(10, enough - 1) / new_bottom
-    prove new_top * power(10, enough - 1) == new_quotient * new_bottom
     prove top * power(10, enough) == new_quotient * bottom
-    big.division_is_unique(top * power(10, enough), bottom, new_quotient, 0)
   } else {
     ten_divides_the_other(quotient, bottom, top * power(10, places - 1))
+
+    // So one place fewer is enough.
     prove top * power(10, places - 1) == quotient / 10 * bottom
-    big.division_is_unique(top * power(10, places - 1), bottom, quotient / 10, 0)
     fewer_places_divide(top, bottom, places - 1, enough)
   }
 }
@@ -91,9 +74,6 @@ proof fn ten_divides_the_other(a: Int, b: Int, tens: Int) {
   require a >= 0, b > 0, a * b == 10 * tens, b % 2 != 0, b % 5 != 0
 
   claim a % 10 == 0
-
-  prove a * b == 10 * (a * (b / 10) + a / 10 * (b % 10)) + a % 10 * (b % 10)
-  prove a % 10 == 0 by { cases b % 10 }
 }
 
 proof fn bits_are_enough_places(number: Number, places: Int) {
@@ -118,10 +98,8 @@ proof fn nearest_is_near(exact: Number, places: Int, whole: Int) {
     }
   }
 
-  prove whole * down * up / (up * down) == whole
   spec error = whole * (bottom * down) - top * up
   prove -(bottom * down) * up <= 2 * error * up <= bottom * down * up
-  prove (whole * down * bottom - top * up) * up == error * up
 }
 
 proof fn length_bounds_value(whole: Int) {
@@ -138,23 +116,6 @@ proof fn reaches_by_any_shift(number: Number, above: Int, below: Int) {
 
   spec (top, bottom) = (number.numerator.magnitude.value(), number.denominator.value())
   claim number.reaches(above - below) == (top * power(10, below) >= bottom * power(10, above))
-
-  spec common = min(above, below)
-  big.exponents_add(10, above - common, common)
-  big.exponents_add(10, below - common, common)
-  prove power(10, above - below) == power(10, above - common)
-  prove power(10, below - above) == power(10, below - common)
-  scaling_keeps_order(
-    bottom * power(10, above - common),
-    top * power(10, below - common),
-    power(10, common),
-  )
-}
-
-proof fn scaling_keeps_order(a: Int, b: Int, factor: Int) {
-  require factor > 0
-
-  claim (a <= b) == (a * factor <= b * factor)
 }
 
 proof fn lengths_place_first_digit(number: Number, estimate: Int) {
@@ -169,17 +130,4 @@ proof fn lengths_place_first_digit(number: Number, estimate: Int) {
   length_bounds_value(bottom)
   reaches_by_any_shift(number, top_size - 1, bottom_size)
   reaches_by_any_shift(number, top_size, bottom_size - 1)
-  prove top * power(10, bottom_size) >= bottom * power(10, top_size - 1)
-  prove top * power(10, bottom_size - 1) < bottom * power(10, top_size)
-}
-
-proof fn order_is_transitive(a: Number, b: Number, c: Number) {
-  claim if a.is_no_more_than(b) and b.is_no_more_than(c) { a.is_no_more_than(c) }
-
-  spec (a_top, b_top, c_top) = (a.numerator.value(), b.numerator.value(), c.numerator.value())
-  spec (a_bottom, b_bottom, c_bottom) =
-    (a.denominator.value(), b.denominator.value(), c.denominator.value())
-  scaling_keeps_order(a_top * b_bottom, b_top * a_bottom, c_bottom)
-  scaling_keeps_order(b_top * c_bottom, c_top * b_bottom, a_bottom)
-  scaling_keeps_order(a_top * c_bottom, c_top * a_bottom, b_bottom)
 }
