@@ -28,6 +28,11 @@ pub fn Conversion.length_change(self) -> (LengthUnit, LengthUnit)? {
 }
 
 pub fn Conversion.position(self, position: Triple) -> Triple {
+  // In the same unit, swaps and signs are all that's done, so no digit is lost in printing.
+  claim if @from.length == @to.length {
+    result == Swaps.for_positions(@from.axes, @to.axes).apply(position)
+  }
+
   swapped = Swaps.for_positions(@from.axes, @to.axes).apply(position)
   (from, to) = @length_change() else return swapped
   scale = from.scale_to(to)
