@@ -1,9 +1,7 @@
 // Finds the conventions that could relate two tools' positions.
 import ./axes { Axes, Axis, Direction }
 import ./convention { Convention, LengthUnit }
-import ./conversion {
-  Conversion, converting_back_loses_nothing, position_stays_put, reach_along_axis, unit_size,
-}
+import ./conversion { Conversion, position_stays_put, reach_along_axis, unit_size }
 import ./number { Number }
 import ./swaps { Triple, reach_denominator, reach_numerator }
 
@@ -146,13 +144,10 @@ pub proof fn the_truth_fits(conversion: Conversion, first: Triple, tolerance: Nu
 
   claim Sample { first, second: conversion.position(first) }.fits(conversion, tolerance)
 
-  converting_back_loses_nothing(conversion, first, :x)
-  converting_back_loses_nothing(conversion, first, :y)
-  converting_back_loses_nothing(conversion, first, :z)
-  spec misses = Sample { first, second: conversion.position(first) }.misses(conversion)
-  prove misses.x.numerator.value() == 0
-  prove misses.y.numerator.value() == 0
-  prove misses.z.numerator.value() == 0
+  spec sample = Sample { first, second: conversion.position(first) }
+  prove every toward: Direction { sample.is_close(conversion, tolerance, toward) } by {
+    position_stays_put(conversion, first, toward)
+  }
 }
 
 // Returns every conversion from the first tool to the second that all of the samples fit.
