@@ -36,3 +36,13 @@ if [ -w /dev/full ] && "$PROGRAM" explain RUB > /dev/full 2> error; then
   echo "lost output went unnoticed"
   exit 1
 fi
+
+# Rows aren't given without their account, which may be all that says that the handedness changes.
+if [ -w /dev/full ]; then
+  code=0
+  echo 1 2 3 | "$PROGRAM" convert RUB RUF --file - > rows 2> /dev/full || code=$?
+  if [ $code != 101 ] || [ -s rows ]; then
+    echo "the account was lost, but the exit code was $code and the rows were: $(cat rows)"
+    exit 1
+  fi
+fi
