@@ -2,6 +2,7 @@
 import cli
 import io
 import system
+import unix { Stderr }
 import ./account
 import ./convention { Convention }
 import ./conversion { Conversion, OneLengthUnit, RotationError }
@@ -82,10 +83,10 @@ fn each_row(file: cli.FileOrDash, handle: fn(Str) fails RowError | RotationError
 
 // Nothing is printed until every row has converted, so that half a file can't pass for the whole.
 fn convert_file(conversion: Conversion, file: cli.FileOrDash) {
-  // No row is printed until the account has been.
+  // No row is printed until standard error has taken the whole account.
   claim before Console.print(_) {
     any account.of_conversion(told) returned lines {
-      told == conversion and any io.print_error(text) returned _ { text == lines.join("\n") }
+      told == conversion and any Stderr.write(bytes) returned :done { bytes == listing(lines) }
     }
   }
 
