@@ -48,6 +48,9 @@ Convert is cli.Cli {
 // The user gave something that can't be used.
 type BadInput { message: Text }
 
+// Something that the user has to be told couldn't be written.
+type LostOutput { what: Text }
+
 fn read_code(code: Str) -> Convention {
   Convention.parse(code) catch error { fail BadInput { message: "\"{code}\": {error.message()}" } }
 }
@@ -94,7 +97,8 @@ fn convert_file(conversion: Conversion, file: cli.FileOrDash) {
 
   var converted = List<Text>()
   each_row(file, row => converted.push(conversion.pose(rows.parse_pose(row)).row_like(row)))
-  io.print_error(account.of_conversion(conversion).join("\n"))
+  told = account.of_conversion(conversion).flat_map(line => "{line}\n".into_bytes())
+  :done = Stderr.write(told) else fail LostOutput { what: "the account" }
   print_lines(converted)
 }
 
@@ -192,5 +196,11 @@ fn run(command: Command) -> u8 {
 
 fn main() -> u8 {
   command = cli.read<Command>("axes", reject_repeats: true) catch error { return cli.report(error) }
-  run(command) catch error { io.report(2, "axes: {system.unquoted_line(error.message)}") }
+  run(command) catch error {
+    match error {
+      BadInput(input) => io.report(2, "axes: {system.unquoted_line(input.message)}")
+      LostOutput(lost) =>
+        io.report(101, "axes: {system.unquoted_line(lost.what)} couldn't be written")
+    }
+  }
 }
