@@ -46,3 +46,13 @@ if [ -w /dev/full ]; then
     exit 1
   fi
 fi
+
+# A report that's lost doesn't pass for one that found no fit.
+if [ -w /dev/full ]; then
+  code=0
+  echo 1 2 3 4 4 4 | "$PROGRAM" match - > /dev/full 2> error || code=$?
+  if [ $code != 101 ] || [ ! -s error ]; then
+    echo "the report was lost, but the exit code was $code and the message was: $(cat error)"
+    exit 1
+  fi
+fi
