@@ -1,7 +1,7 @@
 // The command line. Only this module reads input or prints.
 import cli
 import io
-import system
+import system { Stdout }
 import unix { Stderr }
 import ./account
 import ./convention { Convention }
@@ -185,6 +185,9 @@ fn match_samples(file: cli.FileOrDash, options: Match) -> Bool {
 
 // Returns the exit code.
 fn run(command: Command) -> u8 {
+  // The runtime only reports lost output if the exit code is 0, so any other has to look for it.
+  claim if succeeds and result != 0 { last Stdout.flush returned :done }
+
   match command {
     :explain(code) => print_lines(explain.explanation(read_code(code)))
     :convert(from, to, options) => convert(from, to, options)
