@@ -191,7 +191,10 @@ fn run(command: Command) -> u8 {
   match command {
     :explain(code) => print_lines(explain.explanation(read_code(code)))
     :convert(from, to, options) => convert(from, to, options)
-    :match(file, options) => if not match_samples(file, options) { return 1 }
+    :match(file, options) => if not match_samples(file, options) {
+      :done = Stdout.flush() else fail LostOutput { what: "the report" }
+      return 1
+    }
   }
 
   0
