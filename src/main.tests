@@ -231,6 +231,15 @@ test "match lists every convention that fits, with the closest first" with scena
   })
 }
 
+test "the worst miss that's shown agrees with the verdict" with scenarios {
+  with_tool(() => {
+    miss = run_command("match - --first RUB:m -t 1.0003", input: "10 20 30 10 20 31.0004")
+    expect miss.exit_code == 1 and miss.stdout.lines()[2].ends_with(" 1.01")
+    fit = run_command("match - --first RUB:m -t 1.007", input: "10 20 30 10 20 31.006")
+    expect fit.exit_code == 0 and fit.stdout.lines()[2].ends_with(" 1.007")
+  })
+}
+
 test "match refuses bad samples and options" with scenarios {
   with_tool(() => {
     expect run_command("match -", input: "# nothing\n") == refused("there are no samples to match")
