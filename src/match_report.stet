@@ -3,7 +3,7 @@ import ./axes { Axes, Axis, determinant }
 import ./convention { Convention }
 import ./conversion { Conversion }
 import ./matching { Fit, Sample, all_agree, is_candidate }
-import ./number { Number }
+import ./number { Number, is_printed }
 import ./swaps { Swaps }
 
 // Samples only show how the second tool's axes lie against the first's, so some code has to stand
@@ -28,20 +28,29 @@ fn table_line(width: Int, first: Str, second: Str, swaps: Str, hand: Str, miss: 
   "  {first.pad_end(width)}  {second.pad_end(6)}  {swaps.pad_end(14)}  {hand.pad_end(10)}  {miss}"
 }
 
-// The line has the fit's two codes, and in the fourth column, whether one mirrors the other.
-spec fn is_row_for(line: [u8], fit: Fit) -> Bool {
+// The number that's shown would do as a tolerance, and is within this one just when the miss is.
+spec fn is_fair_to_show(shown: Number, miss: Number, tolerance: Number) -> Bool {
+  miss.is_no_more_than(shown)
+    and shown.is_no_more_than(tolerance) == miss.is_no_more_than(tolerance)
+}
+
+// The line has the fit's two codes, whether one mirrors the other, and its worst miss.
+spec fn is_row_for(line: [u8], fit: Fit, tolerance: Number) -> Bool {
   (from, to) = (fit.conversion.from, fit.conversion.to)
   hand = if determinant(from.axes) == determinant(to.axes) { "same" } else { "CHANGES" }
   any width: Int {
     any miss: Text {
       line
-        == "  {from.code().pad_end(width)}  {to.code().pad_end(6)}  {formula(fit.conversion).pad_end(14)}  {hand.pad_end(10)}  {miss}"
+          == "  {from.code().pad_end(width)}  {to.code().pad_end(6)}  {formula(fit.conversion).pad_end(14)}  {hand.pad_end(10)}  {miss}"
+        and any shown: Number {
+          is_printed(miss, shown) and is_fair_to_show(shown, fit.worst_miss, tolerance)
+        }
     }
   }
 }
 
-fn fit_row(fit: Fit, width: Int) -> Text {
-  claim is_row_for(result, fit)
+fn fit_row(fit: Fit, tolerance: Number, width: Int) -> Text {
+  claim is_row_for(result, fit, tolerance)
 
   (from, to) = (fit.conversion.from, fit.conversion.to)
   hand = if from.axes.hand() == to.axes.hand() { "same" } else { "CHANGES" }
@@ -55,13 +64,13 @@ fn fit_row(fit: Fit, width: Int) -> Text {
   )
 }
 
-fn fit_table(fits: [Fit]) -> List<Text> {
+fn fit_table(fits: [Fit], tolerance: Number) -> List<Text> {
   claim result.size == 1 + fits.size
-  claim every at, fit in fits { is_row_for(result[1 + at], fit) }
+  claim every at, fit in fits { is_row_for(result[1 + at], fit, tolerance) }
 
   width = max("first".size, fits.map(fit => fit.conversion.from.code().size).max() else 0)
   heading = table_line(width, "first", "second", "second's x y z", "handedness", "worst miss")
-  [heading] + fits.map(fit => fit_row(fit, width))
+  [heading] + fits.map(fit => fit_row(fit, tolerance, width))
 }
 
 // There's a fit for each convention that the samples agree with, and for no other.
@@ -90,20 +99,16 @@ fn stand_in_lines(known: Convention?) -> List<Text> {
 }
 
 pub fn of_samples(samples: [Sample], known: Convention?, given_tolerance: Number?) -> Report {
-  claim are_the_fits(
-    result.fits,
-    known else stand_in,
-    samples,
-    given_tolerance else matching.default_tolerance(samples),
-  )
+  spec limit = given_tolerance else matching.default_tolerance(samples)
+  claim are_the_fits(result.fits, known else stand_in, samples, limit)
 
   // Below the count and the heading is a row for each fit, or else a row for the nearest miss.
   spec end = 2 + max(result.fits.size, 1)
   claim result.lines.size >= end
-  claim every at, fit in result.fits { is_row_for(result.lines[2 + at], fit) }
+  claim every at, fit in result.fits { is_row_for(result.lines[2 + at], fit, limit) }
   claim result.fits.is_empty() == result.lines[0].starts_with("No convention fits")
   claim if result.fits.is_empty() {
-    any miss: Fit { is_row_for(result.lines[2], miss) }
+    any miss: Fit { is_row_for(result.lines[2], miss, limit) }
   }
 
   // Only rows are indented, so there are no more of them.
@@ -116,11 +121,11 @@ pub fn of_samples(samples: [Sample], known: Convention?, given_tolerance: Number
     "{samples.size.with_noun("sample", "samples")} to within {tolerance}, in the first tool's unit"
   lines: List<Text> = match fits.size {
     0 => ["No convention fits {question}. The nearest is:"]
-      + fit_table([matching.nearest(first, samples)])
+      + fit_table([matching.nearest(first, samples)], tolerance)
       + ["Check that the two tools share an origin, or raise --tolerance."]
-    1 => ["1 convention fits {question}:"] + fit_table(fits)
+    1 => ["1 convention fits {question}:"] + fit_table(fits, tolerance)
     else => ["{fits.size} conventions fit {question}:"]
-      + fit_table(fits)
+      + fit_table(fits, tolerance)
       + ["To tell them apart, add a sample whose three coordinates are large, and differ in size."]
   }
 
