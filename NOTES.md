@@ -42,5 +42,6 @@ The spec leaves these open. Each has the answer that the program takes.
   dropped, since a comment may describe the old convention.
 - An option can't be repeated, and `--file` can't be used with `--position` or `--rotation`.
 - `match` lists the closest fit first. If nothing fits, it shows the nearest candidate as a miss.
-  The worst miss is shown to 3 significant digits, but is compared with the tolerance exactly.
+  The worst miss is compared with the tolerance exactly. It's shown rounded up to 3 significant
+  digits, or to the tolerance if that comes first.
 - In `match`, a pair of codes with no units means that the two tools use the same one.

@@ -34,6 +34,14 @@ spec fn is_fair_to_show(shown: Number, miss: Number, tolerance: Number) -> Bool 
     and shown.is_no_more_than(tolerance) == miss.is_no_more_than(tolerance)
 }
 
+// Rounds up, but never past the tolerance.
+fn miss_to_show(miss: Number, tolerance: Number) -> Number {
+  claim is_fair_to_show(result, miss, tolerance)
+
+  rounded = miss.rounded_up(3)
+  if miss.is_at_most(tolerance) and tolerance.is_at_most(rounded) { tolerance } else { rounded }
+}
+
 // The line has the fit's two codes, whether one mirrors the other, and its worst miss.
 spec fn is_row_for(line: [u8], fit: Fit, tolerance: Number) -> Bool {
   (from, to) = (fit.conversion.from, fit.conversion.to)
@@ -60,7 +68,7 @@ fn fit_row(fit: Fit, tolerance: Number, width: Int) -> Text {
     to.code(),
     formula(fit.conversion),
     hand,
-    fit.worst_miss.rounded(3).text(),
+    miss_to_show(fit.worst_miss, tolerance).text(),
   )
 }
 

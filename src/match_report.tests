@@ -58,7 +58,8 @@ test "each fit has one row, with the closest first" (
   expect report.lines[0].starts_with("{fitting.size} convention")
   expect listed.map(row => "{row[0]} {row[1]}").sorted()
     == fitting.map(fit => "{fit.from.code()} {fit.to.code()}").sorted()
-  expect listed.map(row => row[6]) == report.fits.map(fit => fit.worst_miss.rounded(3).text())
+  expect listed.map(row => row[6])
+    == report.fits.map(fit => miss_to_show(fit.worst_miss, tolerance).text())
   for at in 1..report.fits.size {
     expect report.fits[at - 1].worst_miss.is_at_most(report.fits[at].worst_miss)
   }
@@ -70,4 +71,10 @@ test "the columns line up under the longest code" {
     "  first   second  second's x y z  handedness  worst miss",
     "  RUB:mm  RUB:mm  +x +y +z        same        0",
   ]
+}
+
+test "a miss is rounded up to 3 digits, but never past the tolerance" {
+  expect miss_to_show(Number.of(1, 3), Number.of(each(0, 1))).text() == "0.334"
+  expect miss_to_show(Number.of(1, 3), Number.of(3335, 10_000)).text() == "0.3335"
+  expect miss_to_show(Number.of(1, 4), Number.of(each(0, 1))).text() == "0.25"
 }

@@ -194,17 +194,33 @@ pub spec fn Number.is_rounding_of(self, exact: Number, digits: Int) -> Bool {
   }
 }
 
-// Rounds to this many significant digits.
-pub fn Number.rounded(self, digits: Int = significant_digits) -> Number {
-  claim result.is_rounding_of(self, digits)
+// Where the first digit that isn't zero lies. That's 2 for 12.5, 0 for 0.5 and -1 for 0.05.
+fn Number.whole_digits(self) -> Int {
+  claim if @numerator.value() != 0 { @reaches(result - 1) and not @reaches(result) }
 
   // The lengths of the two parts place the first digit to within one.
   estimate = @numerator.magnitude.decimal().size - @denominator.decimal().size
   is_longer = Number.of(1).is_at_most(@abs().shifted(-estimate))
-  whole_digits = if is_longer { estimate + 1 } else { estimate }
   proof if @numerator.value() != 0 { lengths_place_first_digit(self, estimate) }
-  prove if @numerator.value() != 0 { @reaches(whole_digits - 1) and not @reaches(whole_digits) }
-  @rounded_to_places(digits - whole_digits)
+  if is_longer { estimate + 1 } else { estimate }
+}
+
+// Rounds to this many significant digits.
+pub fn Number.rounded(self, digits: Int = significant_digits) -> Number {
+  claim result.is_rounding_of(self, digits)
+
+  @rounded_to_places(digits - @whole_digits())
+}
+
+// Returns the least number with this many significant digits that isn't below this one.
+pub fn Number.rounded_up(self, digits: Int) -> Number {
+  claim @is_no_more_than(result)
+
+  places = digits - @whole_digits()
+  scaled = @shifted(places)
+  whole = scaled.numerator.div_rounded(scaled.denominator, :ceiling)
+    else panic("a denominator is positive")
+  Number { numerator: whole, denominator: Integer.from_int(1) }.shifted(-places)
 }
 
 // The number can be written in full with this many digits after the point.

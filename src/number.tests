@@ -67,6 +67,12 @@ test "rounding keeps 15 digits" (numerator: i32, denominator: u16) {
     .is_at_most(exact.abs().times(Number.of(5, 1_000_000_000_000_000)))
 }
 
+test "rounding up gives the next number with that many digits" (whole: u32, places: i8) {
+  step = 10.pow(max("{whole}".size - 3, 0))
+  exact = Number.of(whole).shifted(places)
+  expect exact.rounded_up(3).equals(Number.of(Int(whole).round_up(step)).shifted(places))
+}
+
 test "arithmetic is exact" {
   (tenth, third) = (Number.of(1, 10), Number.of(1, 3))
   expect tenth.minus(third).equals(Number.of(-7, 30))
