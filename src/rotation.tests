@@ -22,6 +22,11 @@ test "a change of unit is rounded to 15 digits" {
     == "57.2957795130823, 90, 0"
 }
 
+test "a change of unit keeps what's left of an angle after many whole turns" {
+  expect turned("RUB:m:yxz:deg", "RUB:m:yxz:rad", "0, 360000000000000000000030, 0")
+    == "0, 6283185307179586476925.810365334604, 0"
+}
+
 test "in another order, angles are worked out afresh" {
   expect turned("RUB:m:yxz:deg", "RUB:m:xyz:deg", "0, 30, 0") == "0, 30, 0"
   expect turned("RUB:m:yxz:deg", "RUB:m:zyx:deg", "90, 0, 90") == "0, -90, 90"
