@@ -127,3 +127,42 @@ test "it faces the same way when the new order is the one that locks" (
 
   expect_same_facing(back, there.apply(locked))
 }
+
+type Scale = Int where 0 <= it <= 22
+
+// The model has its own digits of pi.
+fn one_turn(unit: AngleUnit) -> Number {
+  if unit == :degrees { return Number.of(360) }
+  Number.parse("6.283185307179586476925286766559005768394338798750") else panic("that's a number")
+}
+
+fn without_whole_turns(angle: Number, unit: AngleUnit) -> Number {
+  part = Number.parse("{angle.over(one_turn(unit)).remainder()}") else panic("that's a number")
+  part.times(one_turn(unit))
+}
+
+test "it faces the same way, however many whole turns its angles have" (
+  change: RotationChange,
+  parts: [i8; 3],
+  turns: [i16; 3],
+  scale: Scale,
+) {
+  small = Triple.by_axis(axis => Number.of(parts[Int(axis)], 37))
+  large = Triple.by_axis(axis => {
+    count = Number.parse("{turns[Int(axis)]}e{scale}") else panic("that's a number")
+    small.at(axis).minus(count.times(one_turn(change.from.unit)))
+  })
+
+  for order in Order.all {
+    for unit in AngleUnit.all {
+      to = Angles { order, unit }
+      after =
+        RotationChange { ..change, to }.apply(large).map(angle => without_whole_turns(angle, unit))
+      for side in Direction.all {
+        was = facing(change.from_axes, change.from, small, side)
+        now = facing(change.to_axes, to, after, side)
+        for part in 0..3 { expect (was[part] - now[part]).abs() < 1e-11 }
+      }
+    }
+  }
+}
