@@ -35,7 +35,7 @@ The spec leaves these open. Each has the answer that the program takes.
 - An exponent beyond ±999, NaN and infinity are refused.
 - Angles that are only swapped, flipped or put in another unit aren't wrapped to one turn. Angles
   that are worked out for another order are within ±180°, and the middle one is within ±90°.
-- An angle beyond ±1e30 is refused if it has to be put in another order.
+- An angle beyond ±1e30 is refused if it has to be put in another order or unit.
 - A file with a bad line gives no rows at all, and the message names the line.
 - Lines end with LF or CR LF. A CR in the middle of a line is refused, even in a comment.
 - A converted row has commas if the original did, and otherwise spaces. Comments and blank lines are

@@ -2,7 +2,7 @@
 import ./axes { Axes, Axis, determinant }
 import ./conversion { Conversion }
 import ./number { significant_digits }
-import ./rotation { RotationChange, worked_out_places }
+import ./rotation { RotationChange, angle_places }
 import ./swaps { Source, Swaps }
 
 // Gives each new number as a formula, and then in words, with the reason for its sign.
@@ -58,7 +58,7 @@ fn order_lines(change: RotationChange) -> List<Text> {
   if not change.needs_reordering() { return ["{renamed}, which is the order that's wanted."] }
   [
     "{renamed}, but {to.order.name} is wanted, so swaps aren't enough.",
-    "  After them, three new angles are worked out for the same rotation, and rounded to {worked_out_places(to.unit)} places.",
+    "  After them, three new angles are worked out for the same rotation, and rounded to {angle_places(to.unit)} places.",
     "  If the one about {to.order.second.name} is a right angle (gimbal lock), other angles about {to.order.first.name} and {to.order.third.name} would do as well.",
   ]
 }
@@ -69,7 +69,7 @@ fn angle_unit_line(change: RotationChange) -> Text {
   rounding = if change.needs_reordering() {
     ""
   } else {
-    ", and are rounded to {significant_digits} significant digits"
+    ", and are rounded to {significant_digits} significant digits, or to {angle_places(to)} places if that's finer"
   }
 
   "  Angles go from {from.name} to {to.name}{rounding}."

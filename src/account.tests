@@ -141,7 +141,12 @@ fn expect_rotation_follows(change: RotationChange, angles: Triple) {
   } else {
     digits = count_after(unit_line, "rounded to")
     scale = if to.unit == :radians { pi.over(Number.of(180)) } else { Number.of(180).over(pi) }
-    expect_printed(answer, swapped.map(angle => angle.times(scale).rounded(digits)))
+    places = count_after(unit_line, "or to")
+    expect_printed(answer, swapped.map(angle => {
+      exact = angle.times(scale)
+      whole_digits = exact.abs().text().cut('.').0.size
+      exact.rounded(max(digits, whole_digits + places))
+    }))
   }
 }
 
@@ -156,7 +161,11 @@ test "following the account by hand gives the program's rotation" (
   for order in Order.all {
     for unit in AngleUnit.all {
       change = RotationChange { from_axes, from, to_axes, to: Angles { order, unit } }
-      expect_rotation_follows(change, decimals(values, is_long))
+      angles = decimals(values, is_long)
+      expect_rotation_follows(change, angles)
+      if not change.needs_reordering() {
+        expect_rotation_follows(change, angles.map(angle => angle.times(Number.of(1_000_000))))
+      }
     }
   }
 }

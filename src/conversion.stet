@@ -46,7 +46,7 @@ pub fn RotationError.message(self) -> Text {
   match self {
     :no_angles_in_code =>
       "a rotation needs an order and an angle unit in both codes, as in RUB:m:yxz:deg"
-    :too_large => "an angle beyond 1e30 can't be put in another order"
+    :too_large => "an angle beyond 1e30 can't be put in another order or unit"
   }
 }
 
@@ -73,14 +73,14 @@ pub spec fn Conversion.is_same_turn(self, before: Triple, after: Triple) -> Bool
 }
 
 pub spec fn Conversion.can_turn(self, angles: Triple) -> Bool {
-  @from.angles is not none
-    and @to.angles is not none
-    and (@keeps_sequence() or not has_huge_angle(angles))
+  @from.angles is some(from)
+    and @to.angles is some(to)
+    and ((@keeps_sequence() and from.unit == to.unit) or not has_huge_angle(angles))
 }
 
 pub fn Conversion.rotation(self, angles: Triple) -> Triple {
   claim succeeds == @can_turn(angles)
-  claim if @keeps_sequence() { succeeds and @is_same_turn(angles, result) }
+  claim if @keeps_sequence() and succeeds { @is_same_turn(angles, result) }
 
   change = RotationChange.between(@from, @to) else fail RotationError.no_angles_in_code
   spec swapped = change.swaps().apply(angles)

@@ -119,8 +119,9 @@ test "convert accounts for each swap and sign of a rotation" with scenarios {
 
 test "convert says when angles are rounded or worked out afresh" with scenarios {
   with_tool(() => {
-    expect run_command("convert RUB:m:yxz:deg RUB:m:yxz:rad").stdout
-      .ends_with("  Angles go from degrees to radians, and are rounded to 15 significant digits.\n")
+    expect run_command("convert RUB:m:yxz:deg RUB:m:yxz:rad").stdout.ends_with(
+      "  Angles go from degrees to radians, and are rounded to 15 significant digits, or to 12 places if that's finer.\n"
+    )
     expect run_command("convert RUB:m:yxz:deg RDF:m:zyx:rad -r 0,30,0").stdout.ends_with("""
       Rotations (the angles about x, y and z)
         new x =  old x   same axis, sign kept     (the axis points the same way)
@@ -141,8 +142,8 @@ test "a rotation that can't be converted is refused" with scenarios {
   with_tool(() => {
     expect run_command("convert RUB:m:yxz:deg RUF:m -r 1,2,3")
       == refused("a rotation needs an order and an angle unit in both codes, as in RUB:m:yxz:deg")
-    expect run_command("convert RUB:m:yxz:rad RUB:m:xyz:rad -r 1e31,0,0")
-      == refused("an angle beyond 1e30 can't be put in another order")
+    expect run_command("convert RUB:m:yxz:rad RUB:m:{each("xyz:rad", "yxz:deg")} -r 1e31,0,0")
+      == refused("an angle beyond 1e30 can't be put in another order or unit")
   })
 }
 

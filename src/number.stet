@@ -212,6 +212,23 @@ pub fn Number.rounded(self, digits: Int = significant_digits) -> Number {
   @rounded_to_places(digits - @whole_digits())
 }
 
+// The number is `exact`, rounded at its 15th digit or after this many places, whichever is later.
+pub spec fn Number.is_fine_rounding_of(self, exact: Number, places: Int) -> Bool {
+  if exact.numerator.value() == 0 { return @numerator.value() == 0 }
+  any whole_digits: Int {
+    exact.reaches(whole_digits - 1)
+      and not exact.reaches(whole_digits)
+      and @is_nearest(exact, max(significant_digits - whole_digits, places))
+  }
+}
+
+// Rounds to 15 significant digits, but keeps at least this many after the point.
+pub fn Number.rounded_keeping(self, places: Int) -> Number {
+  claim result.is_fine_rounding_of(self, places)
+
+  @rounded_to_places(max(significant_digits - @whole_digits(), places))
+}
+
 // Returns the least number with this many significant digits that isn't below this one.
 pub fn Number.rounded_up(self, digits: Int) -> Number {
   claim @is_no_more_than(result)

@@ -3,13 +3,14 @@ import math { tau }
 import extra/space { EulerOrder, Quat }
 import ./axes { Axes, Axis }
 import ./convention { AngleUnit, Angles, Convention, Order }
-import ./number { Number, significant_digits }
+import ./number { Number }
 import ./swaps { Swaps, Triple }
 
 const precise_tau = Number.parse("6.28318530717958647692528676655900576839433879875021164194989")
   else panic("that's a number")
 
-// Up to this size, `precise_tau` has enough digits to take the whole turns out of an angle.
+// Up to this size, `precise_tau` has enough digits to tell what's left after an angle's whole
+// turns.
 const largest_angle = Number.parse("1e30") else panic("that's a number")
 
 pub data AngleTooLarge {}
@@ -21,8 +22,9 @@ fn full_turn(unit: AngleUnit) -> Number {
   }
 }
 
-// Worked-out angles are rounded, so that the noise of floating point doesn't show.
-pub table worked_out_places(unit: AngleUnit) -> Int {
+// Angles in a new order are rounded to this many places, so that the noise of floating point
+// doesn't show. Angles that only change unit keep at least as many, however large they are.
+pub table angle_places(unit: AngleUnit) -> Int {
   :degrees => 10
   :radians => 12
 }
@@ -37,22 +39,17 @@ table library_order(order: Order) -> EulerOrder {
 }
 
 fn to_radians(angle: Number, unit: AngleUnit) -> F64 {
-  claim fails == is_huge(angle)
-
-  if not angle.abs().is_at_most(largest_angle) { fail AngleTooLarge {} }
   angle.over(full_turn(unit)).remainder() * tau
 }
 
 fn from_radians(radians: F64, unit: AngleUnit) -> Number {
   angle = if unit == :degrees { radians.to_degrees() } else { radians }
-  Number.parse(angle.to_fixed(worked_out_places(unit))) else panic("an Euler angle is finite")
+  Number.parse(angle.to_fixed(angle_places(unit))) else panic("an Euler angle is finite")
 }
 
 // Finds the angles that give the same rotation in another order. The formulas only compare the axes
 // with each other, so they hold for either hand.
 fn reorder(angles: Triple, from: Angles, to: Angles) -> Triple {
-  claim fails == has_huge_angle(angles)
-
   rotation = Quat.from_euler(
     library_order(from.order),
     to_radians(angles.at(from.order.first), from.unit),
@@ -104,9 +101,9 @@ pub fn RotationChange.needs_reordering(self) -> Bool { @swapped_order() != @to.o
 pub spec fn are_same_angles(after: Triple, before: Triple, from: AngleUnit, to: AngleUnit) -> Bool {
   if from == to { return after == before }
   scale = full_turn(to).over(full_turn(from))
-  after.x.is_rounding_of(before.x.times(scale), significant_digits)
-    and after.y.is_rounding_of(before.y.times(scale), significant_digits)
-    and after.z.is_rounding_of(before.z.times(scale), significant_digits)
+  after.x.is_fine_rounding_of(before.x.times(scale), angle_places(to))
+    and after.y.is_fine_rounding_of(before.y.times(scale), angle_places(to))
+    and after.z.is_fine_rounding_of(before.z.times(scale), angle_places(to))
 }
 
 pub spec fn has_huge_angle(angles: Triple) -> Bool {
@@ -124,18 +121,20 @@ pub fn RotationChange.apply(self, angles: Triple) -> Triple {
     succeeds and result == Swaps.for_rotations(@from_axes, @to_axes).apply(angles)
   }
 
-  claim if @swapped_order() == @to.order {
-    succeeds and are_same_angles(result, @swaps().apply(angles), @from.unit, @to.unit)
+  claim if @swapped_order() == @to.order and succeeds {
+    are_same_angles(result, @swaps().apply(angles), @from.unit, @to.unit)
   }
 
-  claim fails == (@swapped_order() != @to.order and has_huge_angle(angles))
+  claim fails
+    == ((@swapped_order() != @to.order or @from.unit != @to.unit) and has_huge_angle(angles))
 
   swapped = @swaps().apply(angles)
+  if not @needs_reordering() and @from.unit == @to.unit { return swapped }
+  if not angles.largest_size().is_at_most(largest_angle) { fail AngleTooLarge {} }
   if @needs_reordering() {
     return reorder(swapped, Angles { order: @swapped_order(), unit: @from.unit }, @to)
   }
 
-  if @from.unit == @to.unit { return swapped }
   scale = full_turn(@to.unit).over(full_turn(@from.unit))
-  swapped.map(angle => angle.times(scale).rounded())
+  swapped.map(angle => angle.times(scale).rounded_keeping(angle_places(@to.unit)))
 }
