@@ -186,6 +186,15 @@ test "lines that end with CR alone are refused, and not run together" with scena
   })
 }
 
+test "a position with decimal commas doesn't pass for six numbers" with scenarios {
+  command = each("convert RUB:m:yxz:deg RUF:m:yxz:deg -f -", "match -")
+  with_tool(() => {
+    expect run_command(command, input: "1,5, -2,25, 3,0\n") == refused(
+      "line 1: this could be three numbers with decimal commas, so use points, or space the commas evenly"
+    )
+  })
+}
+
 test "no value on the command line is silently dropped" with scenarios {
   with_tool(() => {
     expect run_command("convert RUB RUF -f - -p 1,2,3")
