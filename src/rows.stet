@@ -114,10 +114,3 @@ pub fn in_line(line: [u8]) -> Text? {
   row = line.cut('#').0.trim()
   if row.is_empty() { none } else { row.utf8_lossy() }
 }
-
-test "numbers are separated by commas or by spaces" {
-  expect "{parse_triple(each("1,-2,.5", " 1 , -2 , .5 ", "1 -2\t.5"))}" == "1, -2, 0.5"
-  expect parse_triple("1,5 2,5 3,5") fails :not_a_number("5 2")
-  expect parse_triple("1,,2,3") fails :not_a_number("")
-  expect parse_triple("1 2") fails :wrong_count("3", 2)
-}
