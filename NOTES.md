@@ -38,6 +38,8 @@ The spec leaves these open. Each has the answer that the program takes.
 - An angle beyond ±1e30 is refused if it has to be put in another order or unit.
 - A file with a bad line gives no rows at all, and the message names the line.
 - Lines end with LF or CR LF. A CR in the middle of a line is refused, even in a comment.
+- A row such as `1,5, 2,5, 3,5` is refused, since it may be one position with decimal commas. With no
+  spaces, nothing can tell, so `1,5,2,5,3,5` is six numbers.
 - A converted row has commas if the original did, and otherwise spaces. Comments and blank lines are
   dropped, since a comment may describe the old convention.
 - An option can't be repeated, and `--file` can't be used with `--position` or `--rotation`.

@@ -2,12 +2,18 @@
 import ./number { Number, is_decimal, spells }
 import ./swaps { Triple, are_printed }
 
-pub type RowError = not_a_number(Text) | wrong_count(expected: Text, found: Size) | lone_return
+pub type RowError =
+  | not_a_number(Text)
+  | wrong_count(expected: Text, found: Size)
+  | decimal_commas
+  | lone_return
 
 pub fn RowError.message(self) -> Text {
   match self {
     :not_a_number(word) => "expected a number such as -1.5 or 2e-3, but found \"{word}\""
     :wrong_count(expected, found) => "expected {expected} numbers, but found {found}"
+    :decimal_commas =>
+      "this could be three numbers with decimal commas, so use points, or space the commas evenly"
     :lone_return => "a line has to end with LF or CR LF, and not with CR alone"
   }
 }
@@ -27,6 +33,15 @@ pub spec fn holds_triple(row: [u8], at: Int, triple: Triple) -> Bool {
     and spells(words[at], triple.x)
     and spells(words[at + 1], triple.y)
     and spells(words[at + 2], triple.z)
+}
+
+// "1,5, 2,5, 3,5" has six numbers between its commas, but its spaces suggest three.
+fn may_have_decimal_commas(row: Str) -> Bool {
+  [a, b, c, d, e, f] = row.split(',').list() else return false
+  [(b, c), (d, e)].all(((left, right)) => left.trim_end() != left or right.trim_start() != right)
+    and [(a, b), (c, d), (e, f)].all(
+      ((whole, fraction)) => Number.parse("{whole}.{fraction}".trim()) is not none
+    )
 }
 
 // A row is split at commas or at spaces, and never at both, so that the three numbers with decimal
@@ -51,10 +66,14 @@ pub fn parse_triple(row: Str) -> Triple {
   Triple { x, y, z }
 }
 
+spec fn has_six_words(row: Str) -> Bool {
+  words_of(row).size == 6 and not may_have_decimal_commas(row)
+}
+
 pub data Pose { position: Triple, rotation: Triple? }
 
 pub fn parse_pose(row: Str) -> Pose {
-  claim succeeds == (has_only_decimals(row) and words_of(row).size is 3 | 6)
+  claim succeeds == (has_only_decimals(row) and (words_of(row).size == 3 or has_six_words(row)))
   claim if succeeds { holds_triple(row, 0, result.position) }
   claim if succeeds {
     if result.rotation is some(angles) {
@@ -67,6 +86,7 @@ pub fn parse_pose(row: Str) -> Pose {
   numbers = parse_numbers(row)
   match numbers {
     [x, y, z] => Pose { position: Triple { x, y, z }, rotation: none }
+    [_, _, _, _, _, _] if may_have_decimal_commas(row) => fail RowError.decimal_commas
     [x, y, z, a, b, c] => Pose {
       position: Triple { x, y, z },
       rotation: Triple { x: a, y: b, z: c },
@@ -95,13 +115,14 @@ pub fn Pose.row_like(self, model: Str) -> Text {
 }
 
 pub fn parse_two_triples(row: Str) -> (Triple, Triple) {
-  claim succeeds == (has_only_decimals(row) and words_of(row).size == 6)
+  claim succeeds == (has_only_decimals(row) and has_six_words(row))
   claim if succeeds {
     holds_triple(row, 0, result.0) and holds_triple(row, 3, result.1)
   }
 
   numbers = parse_numbers(row)
   [x, y, z, a, b, c] = numbers else fail RowError.wrong_count("6", numbers.size)
+  if may_have_decimal_commas(row) { fail RowError.decimal_commas }
   (Triple { x, y, z }, Triple { x: a, y: b, z: c })
 }
 
