@@ -31,6 +31,11 @@ paste -d ' ' poses converted | cut -d ' ' -f 1-3,7-9 > pairs
 grep -q '^1 convention fits 162,000 samples' report
 grep -q 'RUB:m  FRU:cm  -z +x +y  *CHANGES  *0$' report
 
+# A glitch at the end doesn't have each of the 1,008 candidates go through the whole recording.
+{ cat pairs; echo 9999 9999 9999 0 0 0; } > glitched
+timeout 60 "$PROGRAM" match glitched > report || echo "exit code $?" >> report
+grep -q '^exit code 1$' report || { echo "one glitch: $(tail -n 1 report)"; exit 1; }
+
 # Output that can't be written isn't a success.
 if [ -w /dev/full ] && "$PROGRAM" explain RUB > /dev/full 2> error; then
   echo "lost output went unnoticed"
