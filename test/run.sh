@@ -31,10 +31,16 @@ paste -d ' ' poses converted | cut -d ' ' -f 1-3,7-9 > pairs
 grep -q '^1 convention fits 162,000 samples' report
 grep -q 'RUB:m  FRU:cm  -z +x +y  *CHANGES  *0$' report
 
-# A glitch at the end doesn't have each of the 1,008 candidates go through the whole recording.
-{ cat pairs; echo 9999 9999 9999 0 0 0; } > glitched
-timeout 60 "$PROGRAM" match glitched > report || echo "exit code $?" >> report
-grep -q '^exit code 1$' report || { echo "one glitch: $(tail -n 1 report)"; exit 1; }
+# Wherever the samples that settle it lie, the 1,008 candidates don't each go through the recording.
+match_in_time() {
+  timeout 60 "$PROGRAM" match - > report || true
+  grep -q "^$1" report || { echo "match was too slow, or wrong, with $2"; exit 1; }
+}
+
+{ yes 0 0 0 0 0 0 | head -n 300000; head pairs; } | match_in_time '1 convention fits' 'a late start'
+{ cat pairs; echo 9999 9999 9999 0 0 0; } | match_in_time 'No convention fits' 'one glitch'
+{ cat pairs; echo 0 0 0 9999 0 0; echo 900 -800 700 1 2 3; echo -700 900 800 3 1 2; } |
+  match_in_time 'No convention fits' 'several glitches'
 
 # Output that can't be written isn't a success.
 if [ -w /dev/full ] && "$PROGRAM" explain RUB > /dev/full 2> error; then
