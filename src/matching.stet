@@ -150,6 +150,17 @@ pub proof fn the_truth_fits(conversion: Conversion, first: Triple, tolerance: Nu
   }
 }
 
+// A sample that rules out one candidate often rules out the next, and may lie at the end of a long
+// recording. So the positions of those that have done so are kept in `telling`, and tried first.
+fn all_pass(samples: [Sample], edit telling: List<Int>, passes: fn(Sample) -> Bool) -> Bool {
+  claim result == samples.all(passes)
+
+  if not telling.all(at => passes(samples[at])) { return false }
+  failed = samples.find_where(sample => not passes(sample)) else return true
+  telling.push(failed)
+  false
+}
+
 // Returns every conversion from the first tool to the second that all of the samples fit.
 pub fn fitting(known: Convention, samples: [Sample], tolerance: Number) -> List<Conversion> {
   claim every conversion: Conversion {
@@ -157,7 +168,19 @@ pub fn fitting(known: Convention, samples: [Sample], tolerance: Number) -> List<
       == (is_candidate(known, conversion) and all_agree(samples, conversion, tolerance))
   }
 
-  candidates(known).filter(conversion => samples.all(sample => sample.fits(conversion, tolerance)))
+  conversions = candidates(known)
+  var fits = List<Conversion>(), telling = List<Int>()
+  for at, conversion in conversions {
+    invariant every tried: Conversion {
+      fits.has(tried) == (conversions[..at].has(tried) and all_agree(samples, tried, tolerance))
+    }
+
+    if all_pass(samples, edit telling, sample => sample.fits(conversion, tolerance)) {
+      fits.push(conversion)
+    }
+  }
+
+  fits
 }
 
 // Tracking data is noisy, and its unit may be unknown, so this is 1% of the first tool's largest
@@ -192,15 +215,18 @@ pub fn Fit.of(conversion: Conversion, samples: [Sample]) -> Fit {
   Fit { conversion, worst_miss }
 }
 
+fn Sample.is_nearer(self, conversion: Conversion, miss: Number) -> Bool {
+  misses = @misses(conversion)
+  not (miss.is_at_most(misses.x) or miss.is_at_most(misses.y) or miss.is_at_most(misses.z))
+}
+
 // Returns the candidate with the smallest worst miss, or the first of them in a tie.
 pub fn nearest(known: Convention, samples: [Sample]) -> Fit {
   conversions = candidates(known)
-  var best = Fit.of(conversions[0], samples)
+  var best = Fit.of(conversions[0], samples), telling = List<Int>()
   for conversion in conversions[1..] {
-    // Most candidates are ruled out by their first sample, without a look at the rest.
-    if samples.all(sample => sample.fits(conversion, best.worst_miss)) {
-      fit = Fit.of(conversion, samples)
-      if not best.worst_miss.is_at_most(fit.worst_miss) { best = fit }
+    if all_pass(samples, edit telling, sample => sample.is_nearer(conversion, best.worst_miss)) {
+      best = Fit.of(conversion, samples)
     }
   }
 
