@@ -116,7 +116,9 @@ pub fn of_samples(samples: [Sample], known: Convention?, given_tolerance: Number
   claim every at, fit in result.fits { is_row_for(result.lines[2 + at], fit, limit) }
   claim result.fits.is_empty() == result.lines[0].starts_with("No convention fits")
   claim if result.fits.is_empty() {
-    any miss: Fit { is_row_for(result.lines[2], miss, limit) }
+    any miss: Fit {
+      miss.is_nearest(known else stand_in, samples) and is_row_for(result.lines[2], miss, limit)
+    }
   }
 
   // Only rows are indented, so there are no more of them.

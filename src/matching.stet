@@ -2,7 +2,7 @@
 import ./axes { Axes, Axis, Direction }
 import ./convention { Convention, LengthUnit }
 import ./conversion { Conversion, position_stays_put, reach_along_axis, unit_size }
-import ./number { Number }
+import ./number { Number, order_is_transitive }
 import ./swaps { Triple, reach_denominator, reach_numerator }
 
 part proofs/matching
@@ -152,13 +152,22 @@ pub proof fn the_truth_fits(conversion: Conversion, first: Triple, tolerance: Nu
 
 // A sample that rules out one candidate often rules out the next, and may lie at the end of a long
 // recording. So the positions of those that have done so are kept in `telling`, and tried first.
-fn all_pass(samples: [Sample], edit telling: List<Int>, passes: fn(Sample) -> Bool) -> Bool {
+// It's inline so that a caller's proof knows that the call of `passes` which said no has returned.
+inline fn all_pass(samples: [Sample], edit telling: List<Int>, passes: fn(Sample) -> Bool) -> Bool {
   claim result == samples.all(passes)
 
-  if not telling.all(at => passes(samples[at])) { return false }
-  failed = samples.find_where(sample => not passes(sample)) else return true
-  telling.push(failed)
-  false
+  for at in telling {
+    if not passes(samples[at]) { return false }
+  }
+
+  for at, sample in samples {
+    if not passes(sample) {
+      telling.push(at)
+      return false
+    }
+  }
+
+  true
 }
 
 // Returns every conversion from the first tool to the second that all of the samples fit.
@@ -215,18 +224,53 @@ pub fn Fit.of(conversion: Conversion, samples: [Sample]) -> Fit {
   Fit { conversion, worst_miss }
 }
 
+// The sample doesn't fit at any tolerance that's below `miss`.
+spec fn Sample.is_off_by(self, conversion: Conversion, miss: Number) -> Bool {
+  every tolerance: Number {
+    if @agrees(conversion, tolerance) { miss.is_no_more_than(tolerance) }
+  }
+}
+
 fn Sample.is_nearer(self, conversion: Conversion, miss: Number) -> Bool {
+  claim if result { @agrees(conversion, miss) }
+  claim result or @is_off_by(conversion, miss)
+
   misses = @misses(conversion)
   not (miss.is_at_most(misses.x) or miss.is_at_most(misses.y) or miss.is_at_most(misses.z))
 }
 
+// The fit is a candidate's, and no candidate fits at a tolerance that's below its worst miss.
+pub spec fn Fit.is_nearest(self, known: Convention, samples: [Sample]) -> Bool {
+  is_candidate(known, @conversion) and @is_measured_on(samples) and every other: Conversion {
+    if is_candidate(known, other) { @is_as_near_as(other, samples) }
+  }
+}
+
+spec fn Fit.is_as_near_as(self, other: Conversion, samples: [Sample]) -> Bool {
+  every tolerance: Number {
+    if tolerance.numerator.value() >= 0 and all_agree(samples, other, tolerance) {
+      @worst_miss.is_no_more_than(tolerance)
+    }
+  }
+}
+
 // Returns the candidate with the smallest worst miss, or the first of them in a tie.
 pub fn nearest(known: Convention, samples: [Sample]) -> Fit {
+  claim result.is_nearest(known, samples)
+
   conversions = candidates(known)
   var best = Fit.of(conversions[0], samples), telling = List<Int>()
-  for conversion in conversions[1..] {
+  for at in 1..conversions.size {
+    invariant is_candidate(known, best.conversion) and best.is_measured_on(samples)
+    invariant every tried in conversions[..at] { best.is_as_near_as(tried, samples) }
+
+    conversion = conversions[at]
     if all_pass(samples, edit telling, sample => sample.is_nearer(conversion, best.worst_miss)) {
+      spec before = best
       best = Fit.of(conversion, samples)
+      proof nearer_than_the_best(best, before, samples, conversions[..at])
+    } else {
+      proof one_sample_settles_it(best, conversion, samples)
     }
   }
 

@@ -118,3 +118,26 @@ proof fn sizes_compare(size: Number, limit: Number, top: Int) {
   claim size.is_no_more_than(limit)
     == (top * limit.denominator.value() <= most and -top * limit.denominator.value() <= most)
 }
+
+// A fit that's as near as the best so far is as near as all that the best was.
+proof fn nearer_than_the_best(fit: Fit, best: Fit, samples: [Sample], tried: [Conversion]) {
+  require fit.is_measured_on(samples), best.is_measured_on(samples)
+  require all_agree(samples, fit.conversion, best.worst_miss)
+  require every other in tried { best.is_as_near_as(other, samples) }
+
+  claim every other in tried { fit.is_as_near_as(other, samples) }
+
+  prove best.worst_miss.is_no_more_than(best.worst_miss)
+  prove fit.worst_miss.is_no_more_than(best.worst_miss)
+  prove every tolerance: Number {
+    if best.worst_miss.is_no_more_than(tolerance) { fit.worst_miss.is_no_more_than(tolerance) }
+  } by {
+    order_is_transitive(fit.worst_miss, best.worst_miss, tolerance)
+  }
+}
+
+proof fn one_sample_settles_it(best: Fit, other: Conversion, samples: [Sample]) {
+  require any sample in samples { sample.is_off_by(other, best.worst_miss) }
+
+  claim best.is_as_near_as(other, samples)
+}
