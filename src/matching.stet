@@ -2,7 +2,7 @@
 import ./axes { Axes, Axis, Direction }
 import ./convention { Convention, LengthUnit }
 import ./conversion { Conversion, position_stays_put, reach_along_axis, unit_size }
-import ./number { Number, order_is_transitive }
+import ./number { Number }
 import ./swaps { Triple, reach_denominator, reach_numerator }
 
 part proofs/matching

@@ -129,13 +129,9 @@ proof fn nearer_than_the_best(fit: Fit, best: Fit, samples: [Sample], tried: [Co
 
   prove best.worst_miss.is_no_more_than(best.worst_miss)
   prove fit.worst_miss.is_no_more_than(best.worst_miss)
-  prove every tolerance: Number {
-    if best.worst_miss.is_no_more_than(tolerance) { fit.worst_miss.is_no_more_than(tolerance) }
-  } by {
-    order_is_transitive(fit.worst_miss, best.worst_miss, tolerance)
-  }
 }
 
+// A candidate is no nearer than the best if it's off by that much at any one sample.
 proof fn one_sample_settles_it(best: Fit, other: Conversion, samples: [Sample]) {
   require any sample in samples { sample.is_off_by(other, best.worst_miss) }
 

@@ -131,7 +131,3 @@ proof fn lengths_place_first_digit(number: Number, estimate: Int) {
   reaches_by_any_shift(number, top_size - 1, bottom_size)
   reaches_by_any_shift(number, top_size, bottom_size - 1)
 }
-
-pub proof fn order_is_transitive(a: Number, b: Number, c: Number) {
-  claim if a.is_no_more_than(b) and b.is_no_more_than(c) { a.is_no_more_than(c) }
-}
