@@ -42,28 +42,23 @@ match_in_time() {
 { cat pairs; echo 0 0 0 9999 0 0; echo 900 -800 700 1 2 3; echo -700 900 800 3 1 2; } |
   match_in_time 'No convention fits' 'several glitches'
 
-# Output that can't be written isn't a success.
-if [ -w /dev/full ] && "$PROGRAM" explain RUB > /dev/full 2> error; then
-  echo "lost output went unnoticed"
+# Output that can't be written is neither a success nor a miss. Rows aren't given without their
+# account, which may be all that says that the handedness changes.
+expect_lost() {
+  code=0
+  echo "$1" | { shift; "$PROGRAM" "$@"; } || code=$?
+  [ $code = 101 ]
+}
+
+complain() {
+  echo "$1"
   exit 1
-fi
+}
 
-# Rows aren't given without their account, which may be all that says that the handedness changes.
 if [ -w /dev/full ]; then
-  code=0
-  echo 1 2 3 | "$PROGRAM" convert RUB RUF --file - > rows 2> /dev/full || code=$?
-  if [ $code != 101 ] || [ -s rows ]; then
-    echo "the account was lost, but the exit code was $code and the rows were: $(cat rows)"
-    exit 1
-  fi
-fi
-
-# A report that's lost doesn't pass for one that found no fit.
-if [ -w /dev/full ]; then
-  code=0
-  echo 1 2 3 4 4 4 | "$PROGRAM" match - > /dev/full 2> error || code=$?
-  if [ $code != 101 ] || [ ! -s error ]; then
-    echo "the report was lost, but the exit code was $code and the message was: $(cat error)"
-    exit 1
-  fi
+  expect_lost '' explain RUB > /dev/full 2> error || complain "lost output went unnoticed"
+  expect_lost '1 2 3 4 4 4' match - > /dev/full 2> error || complain "a lost report passed for a miss"
+  [ -s error ] || complain "a report was lost with no message"
+  expect_lost '1 2 3' convert RUB RUF --file - > rows 2> /dev/full || complain "a lost account went unnoticed"
+  [ ! -s rows ] || complain "rows were given without their account"
 fi
