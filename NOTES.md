@@ -17,6 +17,11 @@ The spec leaves these open. Each has the answer that the program takes.
   given, it uses RUB and says so.
 - **When does a sample fit?** When each coordinate is within a tolerance. Both tools are taken to
   share an origin.
+- **Should `match` overlook a glitch?** It doesn't. One sample that's far out rules out the true code,
+  or if both tools give it, widens the default tolerance until wrong codes fit too. The other way is
+  to skip such samples and say how many there were.
+- **May a file mix positions and poses?** Yes. So a pose that's cut short after three numbers passes
+  for a position. The other way is to refuse a row that's not as long as the first.
 
 ## Rules that must always hold
 
@@ -43,7 +48,8 @@ The spec leaves these open. Each has the answer that the program takes.
 - A converted row has commas if the original did, and otherwise spaces. Comments and blank lines are
   dropped, since a comment may describe the old convention.
 - An option can't be repeated, and `--file` can't be used with `--position` or `--rotation`.
-- `match` lists the closest fit first. If nothing fits, it shows the nearest candidate as a miss.
-  The worst miss is compared with the tolerance exactly. It's shown rounded up to 3 significant
+- `match` lists the closest fit first. If nothing fits, it shows the nearest candidate as a miss,
+  and only one of them in a tie.
+- The worst miss is compared with the tolerance exactly. It's shown rounded up to 3 significant
   digits, or to the tolerance if that comes first.
 - In `match`, a pair of codes with no units means that the two tools use the same one.
