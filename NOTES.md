@@ -2,26 +2,12 @@
 
 ## Open questions about the spec
 
-The spec leaves these open. Each has the answer that the program takes.
+The ticket for `log` leaves these open. Each has the answer that the program takes.
 
-- **Is `yxz` about the moving axes or the fixed ones?** The moving ones (intrinsic), so that
-  `RUB:m:yxz:deg` is a headset's yaw, then pitch, then roll. A tool that turns about fixed axes is
-  written with its order reversed.
-- **In which order are three angles written?** About x, about y, about z, whatever the rotation order.
-- **Which way is a positive angle in a left-handed code?** By the left-hand rule. Each code follows
-  its own hand. A code can't describe a tool that mixes the two rules.
-- **Do the tracked object's own axes change too?** Yes, so no rotation stays no rotation.
-- **May an order repeat an axis, as `zxz` does?** No. It's rejected, as a repeated direction line is.
-- **Which codes "relate" two tools?** Positions only show how one tool's axes lie against the
-  other's. So the program lists the second tool's codes, given the first's. If the first's isn't
-  given, it uses RUB and says so.
-- **When does a sample fit?** When each coordinate is within a tolerance. Both tools are taken to
-  share an origin.
-- **Should `match` overlook a glitch?** It doesn't. One sample that's far out rules out the true code,
-  or if both tools give it, widens the default tolerance until wrong codes fit too. The other way is
-  to skip such samples and say how many there were.
-- **May a file mix positions and poses?** Yes. So a pose that's cut short after three numbers passes
-  for a position. The other way is to refuse a row that's not as long as the first.
+- **Can a group name a column whose name is empty, or has a comma?** No, that's a malformed group.
+  A group's names are split at every comma, and its quotes and spaces are part of the names.
+- **If only quaternions are named, may just one code have a length unit?** No. A quaternion needs no
+  unit, but the codes are read as for `convert`, which refuses that pair.
 
 ## Rules that must always hold
 
@@ -31,16 +17,41 @@ The spec leaves these open. Each has the answer that the program takes.
 4. If the handedness changes, I'm told.
 5. Every convention that fits my samples is listed, and none that doesn't.
 6. The account tells me what was really done to my numbers, including any rounding.
+7. Whatever I didn't name in a log comes out byte for byte as it went in, in the same row and column.
+8. A converted quaternion faces the same way, and loses no digit.
 
 ## Other rules
+
+### Decided by the owner
+
+- An order such as `yxz` is about the moving axes (intrinsic), so `RUB:m:yxz:deg` is a headset's yaw,
+  then pitch, then roll. A tool that turns about fixed axes is written with its order reversed.
+- Three angles are written about x, about y, about z, whatever the rotation order. Only a log's
+  `attitude` group holds them another way.
+- Each code follows its own hand, so a positive angle in a left-handed code goes by the left-hand
+  rule. A code can't describe a tool that mixes the two rules.
+- The tracked object's own axes change too, so no rotation stays no rotation.
+- An order that repeats an axis, as `zxz` does, is rejected.
+- `match` lists the second tool's codes, given the first's. If the first's isn't given, it uses RUB
+  and says so.
+- A sample fits when each coordinate is within a tolerance. Both tools are taken to share an origin.
+- `match` skips no glitches. One sample that's far out rules out the true code, or if both tools give
+  it, widens the default tolerance until wrong codes fit too.
+- `convert --file` may mix positions and poses. So a pose that's cut short after three numbers passes
+  for a position.
+
+### Codes and numbers
 
 - Axis letters may be in either case. Units and the order have to be in lower case.
 - A length unit in only one of two codes is refused. So is a rotation, unless both codes are whole.
 - Numbers are printed as plain decimals, with no exponent, no trailing zeros and no minus on zero.
-- An exponent beyond ±999, NaN and infinity are refused.
+- An exponent beyond ±999 and infinity are refused. So is NaN, unless it's in a log's lost group.
 - Angles that are only swapped, flipped or put in another unit aren't wrapped to one turn. Angles
   that are worked out for another order are within ±180°, and the middle one is within ±90°.
 - An angle beyond ±1e30 is refused if it has to be put in another order or unit.
+
+### `convert` and `match`
+
 - A file with a bad line gives no rows at all, and the message names the line.
 - Lines end with LF or CR LF. A CR in the middle of a line is refused, even in a comment.
 - A row such as `1,5, 2,5, 3,5` is refused, since it may be one position with decimal commas. With no
@@ -53,3 +64,23 @@ The spec leaves these open. Each has the answer that the program takes.
 - The worst miss is compared with the tolerance exactly. It's shown rounded up to 3 significant
   digits, or to the tolerance if that comes first.
 - In `match`, a pair of codes with no units means that the two tools use the same one.
+
+### `log`
+
+- A group's columns may lie anywhere, and any kind of group may be repeated. A name that's missing
+  from the header, is in it twice or is used twice is refused. Names that no group uses may repeat.
+- An `attitude` holds the angles about the up-down, right-left and forward-back lines, before and
+  after. It and a `rotation` need whole codes, even if there are no rows.
+- A quaternion's x, y and z get the swaps and signs that angles get, and w keeps its value. It's never
+  normalised or rounded.
+- The first line is the header, after any byte-order mark. If that's empty, there's no header.
+- Cells are separated by tabs if the header has one, even inside quotes, and otherwise by commas.
+- Only spaces are ignored around a cell, and not tabs, or spaces inside its quotes.
+- A quote in the middle of an unquoted cell is text. Only spaces may follow a closing quote.
+- An empty line isn't a row, but a line of spaces is one.
+- A CR is refused unless an LF follows it, even inside quotes or at the very end.
+- A group whose cells in a row are all empty or `NaN`, in any case, is lost, and is copied untouched.
+  `-NaN` isn't lost, and is refused.
+- A refused log gives no output and no account. If several cells of a group are bad, one is named.
+- The account has only the kinds of group that were named, each group's counts of converted and lost
+  rows, and each column that was left alone. There, bytes that aren't safe to show appear as U+FFFD.
