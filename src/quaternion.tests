@@ -1,0 +1,44 @@
+import extra/space { Quat }
+import ./arrows { Arrow, facing }
+import ./axes { Direction }
+import ./convention { Angles }
+
+fn number(text: Str) -> Number { Number.parse(text) else panic("that's a number") }
+
+fn quaternion(parts: [Text]) -> Quaternion {
+  [x, y, z, w] = parts.map(part => number(part)) else panic("there are four parts")
+  Quaternion { vector: Triple { x, y, z }, w }
+}
+
+fn converted(from: Str, to: Str, parts: Str) -> Text {
+  after =
+    quaternion(parts.words().map(word => "{word}")).converted(Axes.parse(from), Axes.parse(to))
+  "{after.vector}, {after.w}"
+}
+
+test "a quaternion is swapped and flipped as angles are, and never normalised" {
+  expect converted("RUB", "RUF", "1 2 3 4") == "-1, -2, 3, 4"
+  expect converted("RUB", "FLU", "0.12345678901234567890123 2 -3 -4.0")
+    == "3, -0.12345678901234567890123, 2, -4"
+  expect converted("RUB", "FRU", "0 0 0 0") == "0, 0, 0, 0"
+}
+
+// The model that turns arrows only knows angles, so a unit quaternion is put in those.
+fn facing_of(axes: Axes, rotation: Quaternion, side: Direction) -> Arrow {
+  parts = (rotation.vector.texts() + [rotation.w.text()]).map(
+    text => text.to_float() else panic("that's a float")
+  )
+  (x, y, z) = Quat { parts: [parts[0], parts[1], parts[2], parts[3]] }.to_euler(:xyz)
+  angles = Triple { x: number("{x}"), y: number("{y}"), z: number("{z}") }
+  facing(axes, Angles { order: :xyz, unit: :radians }, angles, side)
+}
+
+test "a converted quaternion faces the same way" (from: Axes, to: Axes, parts: [i8; 4]) {
+  length = F64(parts.sum(part => Int(part) * part)).sqrt()
+  if length == 0.0 { return }
+  before = quaternion(parts.map(part => "{F64(part) / length}"))
+  for side in Direction.all {
+    (was, now) = (facing_of(from, before, side), facing_of(to, before.converted(from, to), side))
+    for part in 0..3 { expect (was[part] - now[part]).abs() < 1e-9 }
+  }
+}
