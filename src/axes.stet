@@ -85,6 +85,10 @@ pub fn Axes.direction(self, axis: Axis) -> Direction {
   }
 }
 
+pub fn Axes.axis_on(self, line: Line) -> Axis {
+  if @x.line == line { :x } else if @y.line == line { :y } else { :z }
+}
+
 // How far one step in `direction` goes toward `toward`: 1, 0 or -1.
 pub spec fn overlap(direction: Direction, toward: Direction) -> Int {
   match (direction, toward) {

@@ -19,6 +19,8 @@ pub fn Triple.map(self, f: fn(Number) -> Number) -> Triple {
   Triple { x: f(@x), y: f(@y), z: f(@z) }
 }
 
+pub fn Triple.list(self) -> List<Number> { [@x, @y, @z] }
+
 // The size of the number that's furthest from zero.
 pub fn Triple.largest_size(self) -> Number { @x.abs().max(@y.abs()).max(@z.abs()) }
 
@@ -43,14 +45,7 @@ pub Triple is Shown {
 pub data Source { axis: Axis, is_flipped: Bool }
 
 fn Source.of(from: Axes, direction: Direction) -> Source {
-  axis: Axis = if from.x.line == direction.line {
-    :x
-  } else if from.y.line == direction.line {
-    :y
-  } else {
-    :z
-  }
-
+  axis = from.axis_on(direction.line)
   Source { axis, is_flipped: from.direction(axis) != direction }
 }
 

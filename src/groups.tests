@@ -1,0 +1,64 @@
+import ./arrows { facing }
+import ./axes { Axes, Direction }
+import ./convention { Angles, Convention }
+
+test "a group is a kind and its exact names" {
+  expect Group.parse("position=a,b,c") == Group { kind: :position, names: ["a", "b", "c"] }
+  expect Group.parse(`quaternion=q x, y,"z",w=1`).names == ["q x", " y", `"z"`, "w=1"]
+}
+
+test "a malformed group is refused" {
+  text = each(
+    "",
+    "position",
+    "position=",
+    "=a,b,c",
+    "Position=a,b,c",
+    "position=a,b",
+    "position=a,,c",
+    "rotation=a,b,c,",
+    "attitude=a,b,c,d",
+    "quaternion=a,b,c",
+  )
+  expect Group.parse(text) fails MalformedGroup {}
+}
+
+test "each kind is converted in its own way" {
+  conversion = Conversion.new(Convention.parse("RUB:m:yxz:deg"), Convention.parse("FRU:cm:zyx:deg"))
+  (kind, expected) = each(
+    (Kind.position, "-300 100 200"),
+    (Kind.rotation, "3 -1 -2"),
+    (Kind.attitude, "-1 -2 3"),
+    (Kind.quaternion, "3 -1 -2 4"),
+  )
+  numbers = List.filled_by(kind.size, at => Number.of(at + 1))
+  expect kind.convert(conversion, numbers).map(number => number.text()).join(" ") == expected
+}
+
+// Goes by the code's letters alone.
+fn about_xyz(axes: Axes, yaw_pitch_roll: [Number]) -> Triple {
+  Triple.by_axis(axis => {
+    at = "UDRLFB".find(axes.code()[Int(axis)]) else panic("that's a direction")
+    yaw_pitch_roll[at / 2]
+  })
+}
+
+test "a converted attitude faces the same way" (
+  from_axes: Axes,
+  from: Angles,
+  to_axes: Axes,
+  to: Angles,
+  angles: [i8; 3],
+) {
+  conversion = Conversion.new(
+    Convention { axes: from_axes, length: :meters, angles: from },
+    Convention { axes: to_axes, length: :meters, angles: to },
+  )
+  before = angles.map(angle => Number.of(angle))
+  after = Kind.attitude.convert(conversion, before)
+  for side in Direction.all {
+    was = facing(from_axes, from, about_xyz(from_axes, before), side)
+    now = facing(to_axes, to, about_xyz(to_axes, after), side)
+    for part in 0..3 { expect (was[part] - now[part]).abs() < 1e-9 }
+  }
+}
