@@ -1,0 +1,52 @@
+// Reads a log's first line, and finds the columns that the groups name.
+import ./cells { Separator }
+import ./groups { Group }
+
+const byte_order_mark = "\u{feff}"
+
+// A name needn't be UTF-8.
+pub data Header { separator: Separator, names: List<List<u8>> }
+
+pub type HeaderError = no_header | missing(Text) | twice_in_header(Text) | used_twice(Text)
+
+pub fn HeaderError.message(self) -> Text {
+  match self {
+    :no_header => "the log's first line has to be a header"
+    :missing(name) => "the header has no column \"{name}\""
+    :twice_in_header(name) => "the header has more than one column \"{name}\""
+    :used_twice(name) => "the column \"{name}\" is used more than once"
+  }
+}
+
+// Takes the line without its ending.
+pub fn Header.parse(line: [u8]) -> Header {
+  text = line.strip_prefix(byte_order_mark) else line
+  if text.is_empty() { fail HeaderError.no_header }
+
+  separator: Separator = if text.has('\t') { '\t' } else { ',' }
+  Header { separator, names: cells.split(text, separator).map(cell => cells.value(cell)) }
+}
+
+fn Header.column(self, name: Str) -> Size {
+  column = @names.find_where(known => known == name.bytes) else fail HeaderError.missing(name)
+  if @names[column + 1..].any(known => known == name.bytes) {
+    fail HeaderError.twice_in_header(name)
+  }
+
+  column
+}
+
+// A group, with the column of each of its names. The first column is 0.
+pub data Located { group: Group, columns: List<Size> } where columns.size == group.names.size
+
+pub fn Header.locate(self, groups: [Group]) -> List<Located> {
+  var used = Set<Text>()
+  for group in groups {
+    for name in group.names {
+      if used.has(name) { fail HeaderError.used_twice(name) }
+      used.add(name)
+    }
+  }
+
+  groups.map(group => Located { group, columns: group.names.map(name => @column(name)) })
+}
