@@ -1,0 +1,123 @@
+// Converts the named columns of a tracking log, and copies the rest.
+import ./cells { CellError, Line }
+import ./conversion { Conversion, RotationError }
+import ./groups { Group }
+import ./header { Header, HeaderError, Located }
+import ./number { Number }
+import ./rows { RowError }
+
+// The message gives the name of any column that's at fault.
+data BadRow { message: Text }
+
+pub data BadLog { message: Text }
+
+// How many rows had the group converted, and how many had lost it.
+pub data Tally { group: Group, converted: Size = 0, lost: Size = 0 }
+
+// The first column is 0.
+pub data Column { at: Size, name: List<u8> }
+
+// Each line has its ending.
+pub data Converted { lines: List<List<u8>>, tallies: List<Tally>, left_alone: List<Column> }
+
+fn is_lost(value: [u8]) -> Bool { value.is_empty() or value.equals_no_case_ascii("nan") }
+
+fn bad_column(name: Str, message: Str) -> BadRow {
+  BadRow { message: "column \"{name}\": {message}" }
+}
+
+fn read_number(name: Str, value: [u8]) -> Number {
+  if value.utf8() is some(word) and Number.parse(word) is some(number) { return number }
+  fail bad_column(name, RowError.not_a_number(value.utf8_lossy()).message())
+}
+
+// Where the number that's furthest from zero lies.
+fn find_largest(numbers: [Number]) -> Size {
+  numbers.find_where(number => numbers.all(other => other.abs().is_at_most(number.abs())))
+    else panic("a group has numbers")
+}
+
+// Takes the values of a group's cells and returns its new cells, or none if tracking was lost.
+fn convert_group(conversion: Conversion, group: Group, values: [List<u8>]) -> List<Text>? {
+  require values.size == group.names.size
+
+  if values.all(value => is_lost(value)) { return none }
+
+  numbers = List.filled_by(values.size, at => read_number(group.names[at], values[at]))
+  converted = group.kind.convert(conversion, numbers) catch error {
+    fail bad_column(group.names[find_largest(numbers)], error.message())
+  }
+
+  converted.map(number => number.text())
+}
+
+data Plan { conversion: Conversion, header: Header, groups: List<Located> }
+
+fn Plan.convert_row(self, row: [[u8]], edit tallies: [Tally]) -> List<List<u8>> {
+  if row.size != @header.names.size {
+    fail BadRow { message: "expected {@header.names.size} cells, but found {row.size}" }
+  }
+
+  var converted = row.map(cell => copy cell)
+  for at, located in @groups {
+    values = located.columns.map(column => cells.value(row[column]))
+    if convert_group(@conversion, located.group, values) is some(texts) {
+      for part, column in located.columns { converted[column] = copy texts[part].bytes }
+      tallies[at].converted += 1
+    } else {
+      tallies[at].lost += 1
+    }
+  }
+
+  converted
+}
+
+fn Plan.convert_line(self, bytes: [u8], edit tallies: [Tally]) -> List<u8> {
+  line = Line.of(bytes)
+  if line.text.is_empty() { return bytes }
+
+  row = @convert_row(cells.split(line.text, @header.separator), edit tallies)
+  row.join([@header.separator]) + line.ending
+}
+
+fn Plan.left_alone(self) -> List<Column> {
+  List
+    .filled_by(@header.names.size, at => Column { at, name: @header.names[at] })
+    .filter(column => not @groups.any(located => located.columns.has(column.at)))
+}
+
+fn bad_line(at: Size, message: Str) -> BadLog { BadLog { message: "line {at + 1}: {message}" } }
+
+fn Plan.new(conversion: Conversion, first_line: [u8], groups: [Group]) -> Plan {
+  if groups.any(group => group.kind.has_angles)
+      and (conversion.from.angles is none or conversion.to.angles is none) {
+    fail BadLog { message: RotationError.no_angles_in_code.message() }
+  }
+
+  {
+    header = Header.parse(Line.of(first_line).text)
+    Plan { conversion, header, groups: header.locate(groups) }
+  } catch error {
+    fail match error {
+      CellError(problem) => bad_line(0, problem.message())
+      HeaderError(problem) => BadLog { message: problem.message() }
+    }
+  }
+}
+
+pub fn convert(conversion: Conversion, input: [u8], groups: [Group]) -> Converted {
+  lines = input.split_inclusive('\n')
+  first_line = lines.first() else ""
+  plan = Plan.new(conversion, first_line, groups)
+  var converted: List<List<u8>> = [first_line], tallies = groups.map(group => Tally { group })
+  for at in 1..lines.size {
+    converted.push(plan.convert_line(lines[at], edit tallies) catch error {
+      fail match error {
+        CellError(problem) => bad_line(at, problem.message())
+        BadRow(problem) => bad_line(at, problem.message)
+      }
+    })
+  }
+
+  Converted { lines: converted, tallies, left_alone: plan.left_alone() }
+}
