@@ -2,6 +2,7 @@
 import ./arrows { facing }
 import ./axes { Direction }
 import ./convention { AngleUnit, Angles, Convention, LengthUnit, Order }
+import ./groups { Group }
 import ./number { Number }
 import ./swaps { Triple }
 
@@ -200,4 +201,69 @@ test "the words beside each formula are true" (change: RotationChange) {
     expect turns.contains("handedness") == is_mirrored
     expect turns.contains("cancel") == (was != now and is_mirrored)
   }
+}
+
+fn whole_conversion(change: RotationChange) -> Conversion {
+  Conversion.new(
+    Convention { axes: change.from_axes, length: :meters, angles: change.from },
+    Convention { axes: change.to_axes, length: :feet, angles: change.to },
+  )
+}
+
+fn log_account(conversion: Conversion, kinds: [Kind]) -> List<Text> {
+  groups = kinds.map(kind => Group { kind, names: List.filled(kind.size, "a") })
+  of_log(conversion, groups.map(group => Tally { group }), [])
+}
+
+test "a log's account has each kind that was named once, and no other" (
+  change: RotationChange,
+  kinds: List<Kind>,
+) {
+  conversion = whole_conversion(change)
+  (account, plain) = (log_account(conversion, kinds), of_conversion(conversion))
+  expect account[..2] == plain[..2]
+  for at, title in ["Positions", "Rotations", "Attitudes", "Quaternions"] {
+    is_named = kinds.has(Kind.all[at])
+    expect account.count(line => line.starts_with(title)) == Int(is_named)
+    if is_named and at < 2 { expect section(account, title) == section(plain, title) }
+  }
+
+  if kinds.all(kind => kind == :quaternion) {
+    expect not account.any(line => line.contains("round"))
+  }
+}
+
+test "following the account by hand gives the program's quaternion" (
+  change: RotationChange,
+  values: [i32; 3],
+) {
+  conversion = whole_conversion(change)
+  lines = section(log_account(conversion, [:quaternion]), "Quaternions")
+  (vector, w) = (decimals(values, true), Number.of(7))
+  expect Kind.quaternion.convert(conversion, vector.list() + [w])
+    == follow_swaps(lines, vector).list() + [w]
+  expect lines[3..] == ["w keeps its value, and no digit is lost."]
+}
+
+// An attitude's lines have to say what a rotation's do, which are followed by hand above.
+test "the account gives an attitude's axes, signs and rounding" (change: RotationChange) {
+  account = log_account(whole_conversion(change), [:rotation, :attitude])
+  (turns, lines) = (section(account, "Rotations"), section(account, "Attitudes"))
+  expect lines[3..] == turns[3..]
+  for at, (name, letters) in [("yaw", "UD"), ("pitch", "RL"), ("roll", "FB")] {
+    axis = change.to_axes.code().bytes.find_where(letter => letters.has(letter))
+      else panic("each line is used")
+    source = source_in(turns[axis])
+    minus = if source.is_flipped { "-" } else { "" }
+    expect lines[at].words().list().first_items(11).join(" ")
+      == "new {name} = {minus}old {name} was about {source.axis.name}, is about {Axis.all[axis].name},"
+    expect lines[at].cut_text(" sign ").1 == turns[axis].cut_text(" sign ").1
+  }
+}
+
+test "a column's name can't disturb the account" {
+  conversion = Conversion.new(Convention.parse("RUB"), Convention.parse("RUF"))
+  name = concat(["é", [0xe9, 0x1b], "[2J"])
+  expect section(of_log(conversion, [], [Column { at: 0, name }]), "Left alone")
+    == ["column 1: \"é\u{fffd}\u{fffd}[2J\""]
 }
