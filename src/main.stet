@@ -7,6 +7,8 @@ import ./account
 import ./convention { Convention }
 import ./conversion { Conversion, OneLengthUnit, RotationError }
 import ./explain
+import ./groups { Group }
+import ./log
 import ./match_report
 import ./matching { Sample }
 import ./number { Number }
@@ -18,8 +20,13 @@ import ./swaps { Triple }
 type Command =
   | explain(code: Text)                     // say what a code means
   | convert(from: Text, to: Text, Convert)  // convert poses, and account for every swap and sign
+  // convert a log's named columns. A GROUP is position=X,Y,Z,
+  // rotation=X,Y,Z, attitude=YAW,PITCH,ROLL or quaternion=X,Y,Z,W
+  | log(from: Text, to: Text, file: cli.FileOrDash, group: Groups)
   // list the codes that fit lines of X Y Z X Y Z from two tools
   | match(file: cli.FileOrDash, Match)
+
+type Groups = List<Text> where it.size > 0
 
 data Convert {
   position: Text?,        // a position to convert
@@ -55,6 +62,12 @@ fn read_code(code: Str) -> Convention {
   Convention.parse(code) catch error { fail BadInput { message: "\"{code}\": {error.message()}" } }
 }
 
+fn read_conversion(from: Str, to: Str) -> Conversion {
+  Conversion.new(read_code(from), read_code(to)) catch OneLengthUnit(_) {
+    fail BadInput { message: "give a length unit in both codes, or in neither" }
+  }
+}
+
 fn read_triple(option: Str, text: Str) -> Triple {
   rows.parse_triple(text) catch error { fail BadInput { message: "{option}: {error.message()}" } }
 }
@@ -65,6 +78,12 @@ fn print_lines(lines: [Text]) {
   claim io.printed() == listing(lines)
 
   for line in lines { Console.print(line) }
+}
+
+// Writes an account to standard error.
+fn tell(lines: [Text]) {
+  told = lines.flat_map(line => "{line}\n".into_bytes())
+  :done = Stderr.write(told) else fail LostOutput { what: "the account" }
 }
 
 // Calls `handle` for each line that has numbers on it, and adds the line's number to its failure.
@@ -97,8 +116,7 @@ fn convert_file(conversion: Conversion, file: cli.FileOrDash) {
 
   var converted = List<Text>()
   each_row(file, row => converted.push(conversion.pose(rows.parse_pose(row)).row_like(row)))
-  told = account.of_conversion(conversion).flat_map(line => "{line}\n".into_bytes())
-  :done = Stderr.write(told) else fail LostOutput { what: "the account" }
+  tell(account.of_conversion(conversion))
   print_lines(converted)
 }
 
@@ -140,15 +158,32 @@ fn convert(from: Str, to: Str, options: Convert) {
       and told.to == new_code
   }
 
-  conversion = Conversion.new(read_code(from), read_code(to)) catch OneLengthUnit(_) {
-    fail BadInput { message: "give a length unit in both codes, or in neither" }
-  }
-
+  conversion = read_conversion(from, to)
   if options.file is some(file) {
     convert_file(conversion, file)
   } else {
     convert_options(conversion, options)
   }
+}
+
+fn read_group(text: Str) -> Group {
+  Group.parse(text) catch error { fail BadInput { message: "\"{text}\": {error.message()}" } }
+}
+
+// Nothing is printed until every row has converted, so that half a log can't pass for the whole.
+fn convert_log(from: Str, to: Str, file: cli.FileOrDash, group_texts: [Text]) {
+  conversion = read_conversion(from, to)
+  groups = group_texts.map(text => read_group(text))
+  input = io.reader_or_stdin(file.path()).read_all() catch error {
+    fail BadInput { message: "{error}" }
+  }
+
+  converted = log.convert(conversion, input, groups) catch error {
+    fail BadInput { message: error.message }
+  }
+
+  tell(account.of_log(conversion, converted.tallies, converted.left_alone))
+  for line in converted.lines { Stdout.write(line) }
 }
 
 fn read_tolerance(text: Str) -> Number {
@@ -191,6 +226,7 @@ fn run(command: Command) -> u8 {
   match command {
     :explain(code) => print_lines(explain.explanation(read_code(code)))
     :convert(from, to, options) => convert(from, to, options)
+    :log(from, to, file, groups) => convert_log(from, to, file, groups)
     :match(file, options) => if not match_samples(file, options) {
       :done = Stdout.flush() else fail LostOutput { what: "the report" }
       return 1
