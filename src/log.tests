@@ -81,3 +81,107 @@ test "both kinds of rotation need whole codes, even with no rows" {
   expect refusal("x,y,z\n", codes, "{each("rotation", "attitude")}=x,y,z")
     == "a rotation needs an order and an angle unit in both codes, as in RUB:m:yxz:deg"
 }
+
+// The rest of these tests write a log and its answer side by side, so the model never reads one.
+type Symbol = quote | comma | tab | space | digit | hash | not_utf8
+type Ending = lf | cr_lf
+type Style = plain | spaced | quoted
+
+fn Style.write(self, value: [u8], separator: u8) -> List<u8> {
+  needs_quotes = value.has(separator) or value.trim_start_chars(" ").starts_with(`"`)
+  if self == :quoted or needs_quotes { return concat([` "`, value.replace(`"`, `""`), `" `]) }
+  if self == :spaced { concat([" ", value, "  "]) } else { value }
+}
+
+data Row {
+  position: [i8; 3]?,
+  quaternion: [i8; 4]?,
+  notes: [List<Symbol>; 2],
+  styles: [Style; 9],
+  ending: Ending,
+  empty_line_before: Ending?,
+}
+
+// From RUB to FLU, each new number has the old one's place and its sign.
+const position_moves = [(2, -1), (0, -1), (1, 1)]
+const quaternion_moves = [(2, -1), (0, -1), (1, 1), (3, 1)]
+
+// Returns each cell as it goes in, and as it should come out.
+fn Row.cells(self, separator: u8) -> List<(List<u8>, List<u8>)> {
+  var pairs = List<(List<u8>, List<u8>)>()
+  for (numbers, moves) in [
+    (@position.map(parts => parts.list()), position_moves.list()),
+    (@quaternion.map(parts => parts.list()), quaternion_moves.list()),
+  ] {
+    for at, (source, sign) in moves {
+      style = @styles[pairs.size]
+      if numbers is some(parts) {
+        pairs.push((style.write("{parts[at]}0e-1", separator), concat(["{sign * parts[source]}"])))
+      } else {
+        lost = style.write(["", "NaN", "nan", ""][at], separator)
+        pairs.push((lost, lost))
+      }
+    }
+  }
+
+  bytes: [u8; 7] = ['"', ',', '\t', ' ', '0', '#', 0xff]
+  for note in @notes {
+    cell = @styles[pairs.size].write(note.map(symbol => bytes[Int(symbol)]), separator)
+    pairs.push((cell, cell))
+  }
+
+  pairs
+}
+
+fn Ending.bytes(self) -> [u8] {
+  if self == :lf { "\n" } else { "\r\n" }
+}
+
+test "whatever isn't named comes out as it went in, in the same row and column" (
+  table_rows: List<Row>,
+  ranks: [u8; 9],
+  has_tabs: Bool,
+  has_mark: Bool,
+  has_last_ending: Bool,
+) {
+  separator: u8 = if has_tabs { '\t' } else { ',' }
+  order = List.filled_by(9, at => at).sorted_by(at => ranks[at])
+  names = order.map(at => concat([["a", "b", "c", "x", "y", "z", "w", "note", "note"][at]]))
+  var input = concat([if has_mark { "\u{feff}" } else { "" }, names.join([separator]), "\n"])
+  var expected = copy input
+  for at, row in table_rows {
+    before = row.empty_line_before?.bytes() else ""
+    after = if at < table_rows.size - 1 or has_last_ending { row.ending.bytes() } else { "" }
+    pairs = row.cells(separator)
+    input.extend(concat([before, order.map(column => pairs[column].0).join([separator]), after]))
+    expected.extend(concat([before, order.map(column => pairs[column].1).join([separator]), after]))
+  }
+
+  log = run("RUB FLU", "position=a,b,c quaternion=x,y,z,w", input)
+  expect log.lines.flatten() == expected
+  lost = [
+    table_rows.count(row => row.position is none),
+    table_rows.count(row => row.quaternion is none),
+  ]
+  for at, count in lost {
+    expect log.tallies[at].lost == count and log.tallies[at].converted == table_rows.size - count
+  }
+
+  expect log.left_alone.map(column => order[column.at]).sorted() == [7, 8]
+}
+
+test "a damaged log is converted or refused, and never crashes" (at: u8, new_byte: u8?) {
+  var input =
+    copy "\u{feff}t,\"x\",y,z,a,b,c\r\n\"1,\"\"\", 1.5,2e3,3,10,-90,3E1\n\n2,,nan,,0,0,0".bytes
+  index = Int(at) % input.size
+  if new_byte is some(byte) { input[index] = byte } else { input.truncate(index) }
+  log = run(
+    "RUB:m:yxz:deg FRU:in:xyz:rad",
+    "position=x,y,z attitude=a,b,c",
+    input,
+  ) catch BadLog(_) {
+    return
+  }
+
+  expect log.lines.flatten().split('\n').count() == input.split('\n').count()
+}
