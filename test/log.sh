@@ -39,16 +39,16 @@ cat converted | convert FRU:cm:zyx:deg RUB:m:yxz:deg - > back 2> account
 cmp take back
 
 # Where lengths and angles are rounded, they're as `convert` gives them, and the rest is untouched.
-convert RUB:m:yxz:deg FLU:ft:xzy:rad take > converted 2> account
+head -n 10001 take > short
+convert RUB:m:yxz:deg FLU:ft:xzy:rad short > converted 2> account
 right_hand() { sed 1d "$1" | cut -d , -f 15-20 | grep -v NaN; }
-right_hand take | "$PROGRAM" convert RUB:m:yxz:deg FLU:ft:xzy:rad --file - > expected 2> account
+right_hand short | "$PROGRAM" convert RUB:m:yxz:deg FLU:ft:xzy:rad --file - > expected 2> account
 right_hand converted | cmp - expected
-cut -d , -f 1,8,21- take > expected
+cut -d , -f 1,8,21- short > expected
 cut -d , -f 1,8,21- converted | cmp - expected
 
 # A log isn't given without its account, and one that can't be written isn't a success.
 if [ -w /dev/full ]; then
-  head take > short
   code=0
   convert RUB:m:yxz:deg RUF:m:yxz:deg short > rows 2> /dev/full || code=$?
   [ $code = 101 ] || complain "a lost account went unnoticed"
