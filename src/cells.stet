@@ -1,5 +1,7 @@
 // Cuts a log's lines into cells. They stay as they were written, so that they can be copied.
 
+part proofs/cells
+
 pub type CellError = lone_return | unclosed_quote | text_after_quote
 
 pub fn CellError.message(self) -> Text {
@@ -15,10 +17,50 @@ pub type Separator = u8 where it == ',' or it == '\t'
 // The ending is LF, CR LF, or for the last line perhaps nothing.
 pub data Line { text: [u8], ending: [u8] }
 
+pub spec fn is_ending(bytes: [u8]) -> Bool {
+  bytes == "\n".bytes or bytes == "\r\n".bytes or bytes.size == 0
+}
+
 pub fn Line.of(bytes: [u8]) -> Line {
+  claim if succeeds {
+    result.text + result.ending == bytes
+      and is_ending(result.ending)
+      and not result.text.has('\r')
+      and (bytes.ends_with("\n") == (result.ending.size > 0))
+  }
+
   end = bytes.size - if bytes.ends_with("\r\n") { 2 } else { Int(bytes.ends_with("\n")) }
   if bytes[..end].has('\r') { fail CellError.lone_return }
   Line { text: bytes[..end], ending: bytes[end..] }
+}
+
+spec fn begins_with_quote(cell: [u8]) -> Bool {
+  any at in 0..cell.size {
+    cell[at] == '"' and every before in 0..at { cell[before] == ' ' }
+  }
+}
+
+spec fn ends_inside_quotes(text: [u8]) -> Bool { text.count(byte => byte == '"') % 2 == 1 }
+
+spec fn quotes_its_separators(cell: [u8], separator: u8) -> Bool {
+  every at in 0..cell.size {
+    if cell[at] == separator { ends_inside_quotes(cell[..at]) }
+  }
+}
+
+pub spec fn is_one_cell(cell: [u8], separator: u8) -> Bool {
+  if begins_with_quote(cell) {
+    not ends_inside_quotes(cell) and quotes_its_separators(cell, separator)
+  } else {
+    not cell.has(separator)
+  }
+}
+
+// These are the text's cells. `cells_are_unique` shows that no others are.
+pub spec fn are_cells(cells: [[u8]], text: [u8], separator: u8) -> Bool {
+  cells.size > 0
+    and cells.join([separator]) == text
+    and every cell in cells { is_one_cell(cell, separator) }
 }
 
 // How far the reading of a cell has got. A quote inside quotes closes them, unless another follows.
@@ -42,8 +84,19 @@ fn Place.after(self, byte: u8, separator: Separator) -> Place? {
 
 // Returns the cell that the text begins with.
 fn first_cell(text: [u8], separator: Separator) -> [u8] {
+  claim if succeeds {
+    result.size <= text.size
+      and result == text[..result.size]
+      and is_one_cell(result, separator)
+      and (result.size == text.size or text[result.size] == separator)
+  }
+
   var place = Place.before
   for at, byte in text {
+    invariant is_at(place, text[..at], separator)
+
+    proof one_more_byte(place, text[..at], byte, separator)
+    prove text[..at + 1] == text[..at] + [byte]
     place = place.after(byte, separator) else {
       if byte != separator { fail CellError.text_after_quote }
       return text[..at]
@@ -56,8 +109,19 @@ fn first_cell(text: [u8], separator: Separator) -> [u8] {
 
 // Each cell keeps its spaces and quotes.
 pub fn split(text: [u8], separator: Separator) -> List<[u8]> {
+  claim if succeeds { are_cells(result, text, separator) }
+
   var cells = List<[u8]>(), start = 0
   while start <= text.size {
+    invariant 0 <= start <= text.size + 1
+    invariant if start == 0 {
+      cells.size == 0
+    } else {
+      are_cells(cells, text[..start - 1], separator)
+    }
+
+    invariant start == 0 or start > text.size or text[start - 1] == separator
+
     cell = first_cell(text[start..], separator)
     cells.push(cell)
     start += cell.size + 1

@@ -1,0 +1,70 @@
+// The lemmas behind the claims about cells.
+part of cells
+
+// What's known of the part of a cell that has been read.
+spec fn is_at(place: Place, done: [u8], separator: u8) -> Bool {
+  match place {
+    :before => every byte in done { byte == ' ' }
+    :unquoted => not begins_with_quote(done)
+      and not done.has(separator)
+      and any byte in done { byte != ' ' }
+    else => begins_with_quote(done)
+      and quotes_its_separators(done, separator)
+      and ends_inside_quotes(done) == (place == :quoted)
+  }
+}
+
+proof fn beginning_stays(start: [u8], rest: [u8]) {
+  require any byte in start { byte != ' ' }
+
+  claim begins_with_quote(start + rest) == begins_with_quote(start)
+}
+
+proof fn one_more_byte(place: Place, done: [u8], byte: u8, separator: Separator) {
+  require is_at(place, done, separator)
+
+  claim if place.after(byte, separator) is some(next) { is_at(next, done + [byte], separator) } by {
+    cases place
+  }
+
+  if place != :before { beginning_stays(done, [byte]) }
+  prove every at in 0..=done.size { (done + [byte])[..at] == done[..at] }
+}
+
+// A cell never runs on into the next one.
+proof fn cell_ends_at_separator(short: [u8], long: [u8], separator: Separator) {
+  require is_one_cell(short, separator), short.size < long.size, long[..short.size] == short
+  require long[short.size] == separator
+
+  claim not is_one_cell(long, separator)
+}
+
+proof fn join_begins_with_first(cells: [[u8]], separator: u8) {
+  require cells.size > 1
+  decreases cells.size
+
+  claim cells.join([separator]) == cells[0] + [separator] + cells[1..].join([separator])
+
+  if cells.size > 2 {
+    join_begins_with_first(cells[..cells.size - 1], separator)
+    prove cells[..cells.size - 1][1..] == cells[1..][..cells.size - 2]
+  }
+}
+
+// There's just one way to cut a text into cells, so each is in just one column.
+pub proof fn cells_are_unique(a: [[u8]], b: [[u8]], text: [u8], separator: Separator) {
+  require are_cells(a, text, separator), are_cells(b, text, separator)
+  decreases a.size
+
+  claim a == b
+
+  if a.size > 1 { join_begins_with_first(a, separator) }
+  if b.size > 1 { join_begins_with_first(b, separator) }
+  prove a[0] == text[..a[0].size] and b[0] == text[..b[0].size]
+  if a[0].size < b[0].size { cell_ends_at_separator(a[0], b[0], separator) }
+  if b[0].size < a[0].size { cell_ends_at_separator(b[0], a[0], separator) }
+  prove a[0] == b[0]
+  if a.size > 1 and b.size > 1 {
+    cells_are_unique(a[1..], b[1..], text[a[0].size + 1..], separator)
+  }
+}
