@@ -36,6 +36,8 @@ pub Group is Shown {
 pub fn Kind.convert(self, conversion: Conversion, numbers: [Number]) -> List<Number> {
   require numbers.size == @size
 
+  claim if succeeds { result.size == numbers.size }
+
   (from, to) = (conversion.from.axes, conversion.to.axes)
   triple = Triple { x: numbers[0], y: numbers[1], z: numbers[2] }
   match self {

@@ -39,7 +39,19 @@ fn Header.column(self, name: Str) -> Size {
 // A group, with the column of each of its names. The first column is 0.
 pub data Located { group: Group, columns: List<Size> } where columns.size == group.names.size
 
+// Each of the group's columns has the name that the group gives it.
+pub spec fn Header.has_columns(self, located: Located) -> Bool {
+  every part, column in located.columns {
+    column < @names.size and @names[column] == located.group.names[part].bytes
+  }
+}
+
 pub fn Header.locate(self, groups: [Group]) -> List<Located> {
+  claim if succeeds {
+    result.size == groups.size
+      and every at, located in result { located.group == groups[at] and @has_columns(located) }
+  }
+
   var used = Set<Text>()
   for group in groups {
     for name in group.names {

@@ -62,6 +62,13 @@ fn read_code(code: Str) -> Convention {
   Convention.parse(code) catch error { fail BadInput { message: "\"{code}\": {error.message()}" } }
 }
 
+spec fn has_codes(conversion: Conversion, from: Str, to: Str) -> Bool {
+  Convention.parse(from) returns old_code
+    and conversion.from == old_code
+    and Convention.parse(to) returns new_code
+    and conversion.to == new_code
+}
+
 fn read_conversion(from: Str, to: Str) -> Conversion {
   Conversion.new(read_code(from), read_code(to)) catch OneLengthUnit(_) {
     fail BadInput { message: "give a length unit in both codes, or in neither" }
@@ -78,6 +85,13 @@ fn print_lines(lines: [Text]) {
   claim io.printed() == listing(lines)
 
   for line in lines { Console.print(line) }
+}
+
+// These lines have their own endings, and needn't be UTF-8.
+fn write_lines(lines: [List<u8>]) {
+  claim io.printed() == lines.flat_map(line => line)
+
+  for line in lines { Stdout.write(line) }
 }
 
 // Writes an account to standard error.
@@ -151,12 +165,7 @@ fn convert(from: Str, to: Str, options: Convert) {
   // However the poses are given, there's an account, and it's for the two codes that were asked
   // for.
   claim if succeeds { convert_file returned _ or convert_options returned _ }
-  claim before account.of_conversion(told) {
-    Convention.parse(from) returns old_code
-      and told.from == old_code
-      and Convention.parse(to) returns new_code
-      and told.to == new_code
-  }
+  claim before account.of_conversion(told) { has_codes(told, from, to) }
 
   conversion = read_conversion(from, to)
   if options.file is some(file) {
@@ -172,6 +181,28 @@ fn read_group(text: Str) -> Group {
 
 // Nothing is printed until every row has converted, so that half a log can't pass for the whole.
 fn convert_log(from: Str, to: Str, file: cli.FileOrDash, group_texts: [Text]) {
+  // Nothing is printed until standard error has taken the whole account, for this log's conversion.
+  claim before Stdout.write(_) {
+    any log.convert(used, _, _) returned converted {
+      any account.of_log(told, tallies, left_alone) returned lines {
+        told == used
+          and tallies == converted.tallies
+          and left_alone == converted.left_alone
+          and any Stderr.write(bytes) returned :done { bytes == listing(lines) }
+      }
+    }
+  }
+
+  claim before log.convert(used, _, _) { has_codes(used, from, to) }
+  claim if fails { Stdout.write never called }
+
+  // The output is the whole converted log, and nothing else.
+  claim if succeeds {
+    any log.convert(_, _, _) returned converted {
+      io.printed() == converted.lines.flat_map(line => line)
+    }
+  }
+
   conversion = read_conversion(from, to)
   groups = group_texts.map(text => read_group(text))
   input = io.reader_or_stdin(file.path()).read_all() catch error {
@@ -183,7 +214,7 @@ fn convert_log(from: Str, to: Str, file: cli.FileOrDash, group_texts: [Text]) {
   }
 
   tell(account.of_log(conversion, converted.tallies, converted.left_alone))
-  for line in converted.lines { Stdout.write(line) }
+  write_lines(converted.lines)
 }
 
 fn read_tolerance(text: Str) -> Number {
