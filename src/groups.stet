@@ -32,11 +32,22 @@ pub Group is Shown {
   fn text(self) -> Text { "{@kind.name}={@names.join(",")}" }
 }
 
+pub spec fn quaternion_of(numbers: [Number]) -> Quaternion {
+  require numbers.size == 4
+
+  Quaternion { vector: Triple { x: numbers[0], y: numbers[1], z: numbers[2] }, w: numbers[3] }
+}
+
 // The numbers are in the order of a group's names, both before and after.
 pub fn Kind.convert(self, conversion: Conversion, numbers: [Number]) -> List<Number> {
   require numbers.size == @size
 
   claim if succeeds { result.size == numbers.size }
+  claim if self == :quaternion {
+    succeeds
+      and quaternion_of(result)
+        == quaternion_of(numbers).converted(conversion.from.axes, conversion.to.axes)
+  }
 
   (from, to) = (conversion.from.axes, conversion.to.axes)
   triple = Triple { x: numbers[0], y: numbers[1], z: numbers[2] }

@@ -1,9 +1,13 @@
 // Converts the named columns of a tracking log, and copies the rest.
+import ./axes { Axes }
 import ./cells { CellError, Line, Separator, are_cells, is_ending, is_one_cell }
 import ./conversion { Conversion, RotationError }
-import ./groups { Group }
+import ./groups { Group, quaternion_of }
 import ./header { Header, HeaderError, Located }
-import ./number { Number, decimal_is_plain, is_decimal }
+import ./number {
+  Number, a_decimal_is_never_rounded, decimal_is_plain, is_decimal, is_printed, spells,
+}
+import ./quaternion { Quaternion, faces_same_way }
 import ./rows { RowError }
 
 part proofs/log
@@ -29,6 +33,10 @@ fn bad_column(name: Str, message: Str) -> BadRow {
 }
 
 fn read_number(name: Str, value: [u8]) -> Number {
+  claim succeeds == is_decimal(value)
+  claim if succeeds { spells(value, result) }
+
+  proof if is_decimal(value) { decimal_is_plain(value) }
   if value.utf8() is some(word) and Number.parse(word) is some(number) { return number }
   fail bad_column(name, RowError.not_a_number(value.utf8_lossy()).message())
 }
@@ -47,6 +55,18 @@ fn convert_group(conversion: Conversion, group: Group, values: [List<u8>]) -> Li
     texts.size == values.size and every text in texts { is_decimal(text) }
   }
 
+  // A quaternion's new cells have the exact values of its old ones, but for their order and signs.
+  spec from = conversion.from.axes
+  spec to = conversion.to.axes
+  claim if group.kind == :quaternion and every value in values { is_decimal(value) } {
+    succeeds and result is some(texts) and any before: Quaternion {
+      after = before.converted(from, to)
+      before.is_spelled_by(values)
+        and after.is_spelled_by(texts.map(text => text.bytes))
+        and faces_same_way(from, before, to, after)
+    }
+  }
+
   if values.all(value => is_lost(value)) { return none }
 
   numbers = List.filled_by(values.size, at => read_number(group.names[at], values[at]))
@@ -54,7 +74,12 @@ fn convert_group(conversion: Conversion, group: Group, values: [List<u8>]) -> Li
     fail bad_column(group.names[find_largest(numbers)], error.message())
   }
 
-  converted.map(number => number.text())
+  texts = converted.map(number => number.text())
+  proof if group.kind == :quaternion {
+    printing_keeps_quaternion(values, quaternion_of(numbers), from, to, texts)
+  }
+
+  texts
 }
 
 data Plan { conversion: Conversion, header: Header, groups: List<Located> }

@@ -329,7 +329,7 @@ pub Number is Shown {
 }
 
 // A number that was read from a decimal is printed with all of its digits, under either sign.
-pub proof fn a_decimal_is_never_rounded(text: Str, number: Number) {
+pub proof fn a_decimal_is_never_rounded(text: [u8], number: Number) {
   require spells(text, number)
 
   claim every printed: Text {

@@ -1,12 +1,21 @@
 // Takes a quaternion from one set of axes to another.
 import ./axes { Axes, Direction, determinant, overlap }
-import ./number { Number }
+import ./number { Number, spells }
 import ./swaps { Source, Swaps, Triple }
 
 part proofs/quaternion
 
 // It follows its code's hand, and may have any length.
 pub data Quaternion { vector: Triple, w: Number }
+
+// The four words are exactly x, y, z and w.
+pub spec fn Quaternion.is_spelled_by(self, words: [[u8]]) -> Bool {
+  words.size == 4
+    and spells(words[0], @vector.x)
+    and spells(words[1], @vector.y)
+    and spells(words[2], @vector.z)
+    and spells(words[3], @w)
+}
 
 spec data Vector { x: Int, y: Int, z: Int }
 
@@ -59,6 +68,7 @@ pub spec fn faces_same_way(from: Axes, before: Quaternion, to: Axes, after: Quat
 
 pub fn Quaternion.converted(self, from: Axes, to: Axes) -> Quaternion {
   claim faces_same_way(from, self, to, result)
+  claim result.vector == Swaps.for_rotations(from, to).apply(@vector) and result.w == @w
 
   after = Quaternion { vector: Swaps.for_rotations(from, to).apply(@vector), w: @w }
   proof swaps_keep_facing(from, self, to, after)
