@@ -95,8 +95,6 @@ fn first_cell(text: [u8], separator: Separator) -> [u8] {
   for at, byte in text {
     invariant is_at(place, text[..at], separator)
 
-    proof one_more_byte(place, text[..at], byte, separator)
-    prove text[..at + 1] == text[..at] + [byte]
     place = place.after(byte, separator) else {
       if byte != separator { fail CellError.text_after_quote }
       return text[..at]
@@ -113,7 +111,6 @@ pub fn split(text: [u8], separator: Separator) -> List<[u8]> {
 
   var cells = List<[u8]>(), start = 0
   while start <= text.size {
-    invariant 0 <= start <= text.size + 1
     invariant if start == 0 {
       cells.size == 0
     } else {

@@ -36,7 +36,6 @@ fn read_number(name: Str, value: [u8]) -> Number {
   claim succeeds == is_decimal(value)
   claim if succeeds { spells(value, result) }
 
-  proof if is_decimal(value) { decimal_is_plain(value) }
   if value.utf8() is some(word) and Number.parse(word) is some(number) { return number }
   fail bad_column(name, RowError.not_a_number(value.utf8_lossy()).message())
 }
@@ -110,12 +109,7 @@ fn Plan.convert_row(self, row: [[u8]], edit tallies: [Tally]) -> List<List<u8>> 
 
     values = located.columns.map(column => cells.value(row[column]))
     if convert_group(@conversion, located.group, values) is some(texts) {
-      for part, column in located.columns {
-        invariant @keeps_cells(row, converted)
-
-        converted[column] = copy texts[part].bytes
-      }
-
+      for part, column in located.columns { converted[column] = copy texts[part].bytes }
       tallies[at].converted += 1
     } else {
       tallies[at].lost += 1

@@ -357,11 +357,4 @@ pub proof fn decimal_is_plain(text: [u8]) {
   require is_decimal(text)
 
   claim every letter in text { letter is '0'..='9' | '+' | '-' | '.' | 'e' | 'E' }
-
-  spec lowered = text.map(letter => letter.lower_ascii())
-  spec (mantissa, after_e) = lowered.cut('e')
-  spec written = Written.of(text)
-  prove are_digits(written.whole) and are_digits(written.fraction)
-  prove every letter in mantissa { letter is '0'..='9' | '+' | '-' | '.' }
-  prove every letter in lowered { letter is '0'..='9' | '+' | '-' | '.' | 'e' }
 }

@@ -14,23 +14,6 @@ spec fn is_at(place: Place, done: [u8], separator: u8) -> Bool {
   }
 }
 
-proof fn beginning_stays(start: [u8], rest: [u8]) {
-  require any byte in start { byte != ' ' }
-
-  claim begins_with_quote(start + rest) == begins_with_quote(start)
-}
-
-proof fn one_more_byte(place: Place, done: [u8], byte: u8, separator: Separator) {
-  require is_at(place, done, separator)
-
-  claim if place.after(byte, separator) is some(next) { is_at(next, done + [byte], separator) } by {
-    cases place
-  }
-
-  if place != :before { beginning_stays(done, [byte]) }
-  prove every at in 0..=done.size { (done + [byte])[..at] == done[..at] }
-}
-
 // A cell never runs on into the next one.
 proof fn cell_ends_at_separator(short: [u8], long: [u8], separator: Separator) {
   require is_one_cell(short, separator), short.size < long.size, long[..short.size] == short
@@ -45,10 +28,7 @@ proof fn join_begins_with_first(cells: [[u8]], separator: u8) {
 
   claim cells.join([separator]) == cells[0] + [separator] + cells[1..].join([separator])
 
-  if cells.size > 2 {
-    join_begins_with_first(cells[..cells.size - 1], separator)
-    prove cells[..cells.size - 1][1..] == cells[1..][..cells.size - 2]
-  }
+  if cells.size > 2 { join_begins_with_first(cells[..cells.size - 1], separator) }
 }
 
 // There's just one way to cut a text into cells, so each is in just one column.
@@ -60,10 +40,8 @@ pub proof fn cells_are_unique(a: [[u8]], b: [[u8]], text: [u8], separator: Separ
 
   if a.size > 1 { join_begins_with_first(a, separator) }
   if b.size > 1 { join_begins_with_first(b, separator) }
-  prove a[0] == text[..a[0].size] and b[0] == text[..b[0].size]
   if a[0].size < b[0].size { cell_ends_at_separator(a[0], b[0], separator) }
   if b[0].size < a[0].size { cell_ends_at_separator(b[0], a[0], separator) }
-  prove a[0] == b[0]
   if a.size > 1 and b.size > 1 {
     cells_are_unique(a[1..], b[1..], text[a[0].size + 1..], separator)
   }

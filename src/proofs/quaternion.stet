@@ -11,30 +11,18 @@ spec fn in_real_axes(axes: Axes, v: Vector) -> Vector {
 
 proof fn length_is_real(axes: Axes, v: Vector) {
   spec real = in_real_axes(axes, v)
-  claim v.dot(v) == real.dot(real) by {
-    cases axes.x
-    cases axes.y
-    cases axes.z
-  }
+  claim v.dot(v) == real.dot(real)
 }
 
 proof fn reach_is_real(axes: Axes, v: Vector, way: Direction) {
   spec real = in_real_axes(axes, v).dot(step(real_axes, way))
-  claim v.dot(step(axes, way)) == if determinant(axes) == 1 { real } else { -real } by {
-    cases axes.x
-    cases axes.y
-    cases axes.z
-  }
+  claim v.dot(step(axes, way)) == if determinant(axes) == 1 { real } else { -real }
 }
 
 proof fn cross_is_real(axes: Axes, v: Vector, a: Direction, b: Direction) {
   claim step(axes, a).dot(step(axes, b)) == step(real_axes, a).dot(step(real_axes, b))
   claim v.dot(step(axes, a).cross(step(axes, b)))
-      == in_real_axes(axes, v).dot(step(real_axes, a).cross(step(real_axes, b))) by {
-    cases axes.x
-    cases axes.y
-    cases axes.z
-  }
+    == in_real_axes(axes, v).dot(step(real_axes, a).cross(step(real_axes, b)))
 }
 
 proof fn pointing_is_real(axes: Axes, v: Vector, w: Int, side: Direction, toward: Direction) {
@@ -69,11 +57,7 @@ proof fn whole_parts_are_swapped(before: Quaternion, swaps: Swaps, after: Quater
 }
 
 proof fn swaps_keep_real_parts(from: Axes, to: Axes, v: Vector) {
-  claim in_real_axes(to, v.swapped(Swaps.for_rotations(from, to))) == in_real_axes(from, v) by {
-    cases from.x
-    cases from.y
-    cases from.z
-  }
+  claim in_real_axes(to, v.swapped(Swaps.for_rotations(from, to))) == in_real_axes(from, v)
 }
 
 proof fn swaps_keep_facing(from: Axes, before: Quaternion, to: Axes, after: Quaternion) {
@@ -90,6 +74,7 @@ proof fn swaps_keep_facing(from: Axes, before: Quaternion, to: Axes, after: Quat
   prove every side: Direction, toward: Direction {
     pointing(to, new_v, w, side, toward) == pointing(from, old_v, w, side, toward)
   } by {
+    // Both are the same quaternion once they're written for the real axes.
     pointing_is_real(from, old_v, w, side, toward)
     pointing_is_real(to, new_v, w, side, toward)
   }
