@@ -167,7 +167,7 @@ fn tally_line(tally: Tally) -> Text {
 
 // A name may be empty or repeated, so its place is given too.
 fn column_line(column: Column) -> Text {
-  "  column {column.at + 1}: \"{printf.replace_control_chars(column.name.utf8_lossy())}\""
+  "  column {column.at + 1}: \"{printf.replace_control_chars(column.name)}\""
 }
 
 pub fn of_log(conversion: Conversion, tallies: [Tally], left_alone: [Column]) -> List<Text> {

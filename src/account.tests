@@ -1,4 +1,5 @@
 // These tests do what the account says, as a reader would, from its words alone.
+import system
 import ./arrows { facing }
 import ./axes { Direction }
 import ./convention { AngleUnit, Angles, Convention, LengthUnit, Order }
@@ -263,7 +264,7 @@ test "the account gives an attitude's axes, signs and rounding" (change: Rotatio
 
 test "a column's name can't disturb the account" {
   conversion = Conversion.new(Convention.parse("RUB"), Convention.parse("RUF"))
-  name = concat(["é", [0xe9, 0x1b], "[2J"])
+  name = system.decode_file_name(concat(["é", [0xe9, 0x1b], "[2J"]))
   expect section(of_log(conversion, [], [Column { at: 0, name }]), "Left alone")
     == ["column 1: \"é\u{fffd}\u{fffd}[2J\""]
 }

@@ -1,11 +1,12 @@
 // Reads a log's first line, and finds the columns that the groups name.
+import system
 import ./cells { Separator }
 import ./groups { Group }
 
 const byte_order_mark = "\u{feff}"
 
-// A name needn't be UTF-8.
-pub data Header { separator: Separator, names: List<List<u8>> }
+// Any bytes of a name that aren't UTF-8 are escaped, as they are in the command line's words.
+pub data Header { separator: Separator, names: List<Text> }
 
 pub type HeaderError = no_header | missing(Text) | twice_in_header(Text) | used_twice(Text)
 
@@ -24,14 +25,13 @@ pub fn Header.parse(line: [u8]) -> Header {
   if text.is_empty() { fail HeaderError.no_header }
 
   separator: Separator = if text.has('\t') { '\t' } else { ',' }
-  Header { separator, names: cells.split(text, separator).map(cell => cells.value(cell)) }
+  names = cells.split(text, separator).map(cell => system.decode_file_name(cells.value(cell)))
+  Header { separator, names }
 }
 
 fn Header.column(self, name: Str) -> Size {
-  column = @names.find_where(known => known == name.bytes) else fail HeaderError.missing(name)
-  if @names[column + 1..].any(known => known == name.bytes) {
-    fail HeaderError.twice_in_header(name)
-  }
+  column = @names.find_where(known => known == name) else fail HeaderError.missing(name)
+  if @names[column + 1..].any(known => known == name) { fail HeaderError.twice_in_header(name) }
 
   column
 }
@@ -42,7 +42,7 @@ pub data Located { group: Group, columns: List<Size> } where columns.size == gro
 // Each of the group's columns has the name that the group gives it.
 pub spec fn Header.has_columns(self, located: Located) -> Bool {
   every part, column in located.columns {
-    column < @names.size and @names[column] == located.group.names[part].bytes
+    column < @names.size and @names[column] == located.group.names[part]
   }
 }
 

@@ -9,6 +9,11 @@ test "columns are found by their exact names, wherever they lie" {
   expect columns(concat([[0xe9], ",x,y,z"]), "position=x,y,z") == [[1, 2, 3]]
 }
 
+test "a name that isn't UTF-8 is found by its own bytes" {
+  group = system.decode_file_name(concat(["position=x,y,", [0xe9]]))
+  expect columns(concat([[0xe8], ",", [0xe9], ",x,y"]), group) == [[2, 3, 1]]
+}
+
 test "a byte-order mark is no part of the first name" {
   expect columns("\u{feff}{each("x", ` "x"`)},y,z", "position=x,y,z") == [[0, 1, 2]]
 }

@@ -1,6 +1,6 @@
 // Converts the named columns of a tracking log, and copies the rest.
 import ./axes { Axes }
-import ./cells { CellError, Line, Separator, are_cells, is_ending, is_one_cell }
+import ./cells { CellError, Line, Separator, are_cells, is_one_cell }
 import ./conversion { Conversion, RotationError }
 import ./groups { Group, quaternion_of }
 import ./header { Header, HeaderError, Located }
@@ -21,7 +21,7 @@ pub data BadLog { message: Text }
 pub data Tally { group: Group, converted: Size = 0, lost: Size = 0 }
 
 // The first column is 0.
-pub data Column { at: Size, name: List<u8> }
+pub data Column { at: Size, name: Text }
 
 // Each line has its ending.
 pub data Converted { lines: List<List<u8>>, tallies: List<Tally>, left_alone: List<Column> }
