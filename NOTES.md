@@ -2,23 +2,26 @@
 
 ## Open questions about the spec
 
-The ticket for `log` leaves these open. Each has the answer that the program takes.
+The ticket for `--quiet` leaves these open. Each has the answer that the program takes.
 
-- **Can a group name a column whose name is empty, or has a comma?** No, that's a malformed group.
-  A group's names are split at every comma, and its quotes and spaces are part of the names.
-- **If only quaternions are named, may just one code have a length unit?** No. A quaternion needs no
-  unit, but the codes are read as for `convert`, which refuses that pair.
+- **Should `--quiet` hide a change of handedness too?** No. The ticket leaves out the account, but
+  SPEC.md and rule 4 say that a change is always reported, and the ticket doesn't lift that. So a quiet
+  run that changes the handedness still writes one line, `Handedness CHANGES.`, to standard error.
+- **Should `--quiet` still say when numbers are rounded?** No. Rule 6 is about what the account says,
+  and the ticket leaves the account out.
 
 ## Rules that must always hold
 
 1. A converted pose is in the same place, and faces the same way.
 2. Changing axes only swaps my numbers and changes their signs. It never loses a digit.
 3. A code that uses one direction line twice is rejected.
-4. If the handedness changes, I'm told.
+4. If the handedness changes, I'm told, even with `--quiet`.
 5. Every convention that fits my samples is listed, and none that doesn't.
 6. The account tells me what was really done to my numbers, including any rounding.
 7. Whatever I didn't name in a log comes out byte for byte as it went in, in the same row and column.
 8. A converted quaternion faces the same way, and loses no digit.
+9. `--quiet` never changes a converted number, or any byte of a converted file or log.
+10. `--quiet` never hides why my input was refused.
 
 ## Other rules
 
@@ -39,6 +42,9 @@ The ticket for `log` leaves these open. Each has the answer that the program tak
   it, widens the default tolerance until wrong codes fit too.
 - `convert --file` may mix positions and poses. So a pose that's cut short after three numbers passes
   for a position.
+- A group can't name a column whose name is empty or has a comma. A group's names are split at every
+  comma, and its quotes and spaces are part of the names.
+- A length unit in only one code is refused, even if only quaternions are named.
 
 ### Codes and numbers
 
@@ -84,3 +90,10 @@ The ticket for `log` leaves these open. Each has the answer that the program tak
 - A refused log gives no output and no account. If several cells of a group are bad, one is named.
 - The account has only the kinds of group that were named, each group's counts of converted and lost
   rows, and each column that was left alone. There, bytes that aren't safe to show appear as U+FFFD.
+
+### `--quiet`
+
+- It goes anywhere after the word `convert` or `log`, and not before it.
+- A change of handedness is told once all the input has converted, and before any result. If that line
+  can't be written, there are no results, and the exit code is 101. A refused run gives only its reason.
+- If there's nothing to convert and the codes are bad too, the message is about the codes.
