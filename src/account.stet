@@ -136,12 +136,17 @@ spec fn tells_of_handedness(lines: [Text], conversion: Conversion) -> Bool {
     and lines[1] == if is_same { "Handedness stays the same." } else { "Handedness CHANGES." }
 }
 
+// This is the one line of an account that's never left out. It's none if the handedness is kept.
+pub fn handedness_warning(conversion: Conversion) -> Text? {
+  if conversion.from.axes.hand() == conversion.to.axes.hand() { return none }
+  "Handedness CHANGES."
+}
+
 fn heading(conversion: Conversion) -> List<Text> {
   (from, to) = (conversion.from, conversion.to)
-  (from_hand, to_hand) = (from.axes.hand(), to.axes.hand())
   [
-    "From {from.code()} ({from_hand.title}) to {to.code()} ({to_hand.title})",
-    if from_hand == to_hand { "Handedness stays the same." } else { "Handedness CHANGES." },
+    "From {from.code()} ({from.axes.hand().title}) to {to.code()} ({to.axes.hand().title})",
+    handedness_warning(conversion) else "Handedness stays the same.",
   ]
 }
 

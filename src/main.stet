@@ -4,6 +4,7 @@ import io
 import system { Stdout }
 import unix { Stderr }
 import ./account
+import ./axes { determinant }
 import ./convention { Convention }
 import ./conversion { Conversion, OneLengthUnit, RotationError }
 import ./explain
@@ -22,7 +23,7 @@ type Command =
   | convert(from: Text, to: Text, Convert)  // convert poses, and account for every swap and sign
   // convert a log's named columns. A GROUP is position=X,Y,Z,
   // rotation=X,Y,Z, attitude=YAW,PITCH,ROLL or quaternion=X,Y,Z,W
-  | log(from: Text, to: Text, file: cli.FileOrDash, group: Groups)
+  | log(from: Text, to: Text, file: cli.FileOrDash, group: Groups, LogOptions)
   // list the codes that fit lines of X Y Z X Y Z from two tools
   | match(file: cli.FileOrDash, Match)
 
@@ -36,6 +37,10 @@ data Convert {
   where file is none or (position is none and rotation is none),
     "--file can't be used with --position or --rotation"
 
+data LogOptions {
+  quiet: Bool,  // leave out the account, but still say if the handedness changes
+}
+
 data Match {
   first: Text?,  // the first tool's code, if it's known
   // how far off a coordinate may be, in the first tool's unit (default: 1% of its largest)
@@ -43,6 +48,8 @@ data Match {
 }
 
 Command is cli.Cli
+
+LogOptions is cli.Cli { quiet as "-q --quiet" }
 
 Match is cli.Cli {
   first as "--first CODE", tolerance as "-t --tolerance LENGTH"
@@ -98,6 +105,17 @@ fn write_lines(lines: [List<u8>]) {
 fn tell(lines: [Text]) {
   told = lines.flat_map(line => "{line}\n".into_bytes())
   :done = Stderr.write(told) else fail LostOutput { what: "the account" }
+}
+
+// If one set of axes is a mirror image of the other, standard error has taken a line that says so.
+spec fn has_warned(conversion: Conversion) -> Bool {
+  determinant(conversion.from.axes) == determinant(conversion.to.axes)
+    or any Stderr.write(bytes) returned :done { bytes == listing(["Handedness CHANGES."]) }
+}
+
+// This takes the account's place under --quiet, since a change of handedness is always reported.
+fn warn_of_handedness(conversion: Conversion) {
+  if account.handedness_warning(conversion) is some(warning) { tell([warning]) }
 }
 
 // Calls `handle` for each line that has numbers on it, and adds the line's number to its failure.
@@ -180,15 +198,20 @@ fn read_group(text: Str) -> Group {
 }
 
 // Nothing is printed until every row has converted, so that half a log can't pass for the whole.
-fn convert_log(from: Str, to: Str, file: cli.FileOrDash, group_texts: [Text]) {
+fn convert_log(from: Str, to: Str, file: cli.FileOrDash, group_texts: [Text], is_quiet: Bool) {
   // Nothing is printed until standard error has taken the whole account, for this log's conversion.
+  // A quiet run owes only the change of handedness.
   claim before Stdout.write(_) {
     any log.convert(used, _, _) returned converted {
-      any account.of_log(told, tallies, left_alone) returned lines {
-        told == used
-          and tallies == converted.tallies
-          and left_alone == converted.left_alone
-          and any Stderr.write(bytes) returned :done { bytes == listing(lines) }
+      if is_quiet {
+        has_warned(used)
+      } else {
+        any account.of_log(told, tallies, left_alone) returned lines {
+          told == used
+            and tallies == converted.tallies
+            and left_alone == converted.left_alone
+            and any Stderr.write(bytes) returned :done { bytes == listing(lines) }
+        }
       }
     }
   }
@@ -213,7 +236,12 @@ fn convert_log(from: Str, to: Str, file: cli.FileOrDash, group_texts: [Text]) {
     fail BadInput { message: error.message }
   }
 
-  tell(account.of_log(conversion, converted.tallies, converted.left_alone))
+  if is_quiet {
+    warn_of_handedness(conversion)
+  } else {
+    tell(account.of_log(conversion, converted.tallies, converted.left_alone))
+  }
+
   write_lines(converted.lines)
 }
 
@@ -257,7 +285,7 @@ fn run(command: Command) -> u8 {
   match command {
     :explain(code) => print_lines(explain.explanation(read_code(code)))
     :convert(from, to, options) => convert(from, to, options)
-    :log(from, to, file, groups) => convert_log(from, to, file, groups)
+    :log(from, to, file, groups, options) => convert_log(from, to, file, groups, options.quiet)
     :match(file, options) => if not match_samples(file, options) {
       :done = Stdout.flush() else fail LostOutput { what: "the report" }
       return 1

@@ -491,5 +491,42 @@ test "a log that's refused gives no output" with scenarios {
   )
   with_tool(() => {
     expect run_command("log {arguments}", input: input) == refused(message)
+    expect run_command("log {arguments} --quiet", input: input) == refused(message)
+  })
+}
+
+test "a quiet log has no account, wherever the option comes" with scenarios {
+  var arguments: List<Text> = [
+    "RUB:m", "FLU:cm", "take.csv", "position=px,py,pz", "quaternion=qx,qy,qz,qw",
+  ]
+  arguments.insert(each(0..=5), each("--quiet", "-q"))
+  header = "t,px,py,pz,qx,qy,qz,qw,note\r\n"
+  with_tool(() => {
+    write_file(
+      "take.csv",
+      header
+        + "0.000,0.10,1.60,-2.00,0.5,-0.5,0.5,0.5,\"start, take 1\"\r\n"
+        + "0.011,NaN,NaN,NaN,0,0.3826834,0,0.9238795,\r\n",
+    )
+    expect run_command("log {arguments.join(" ")}") == CommandResult {
+      stdout: header
+        + "0.000,200,-10,160,-0.5,-0.5,-0.5,0.5,\"start, take 1\"\r\n"
+        + "0.011,NaN,NaN,NaN,0,0,0.3826834,0.9238795,\r\n",
+    }
+  })
+}
+
+test "a quiet log still says that the handedness changes" with scenarios {
+  with_tool(() => {
+    expect run_command("log -q RUB RUF - position=x,y,z", input: "x,y,z\n1,2,3\n")
+      == CommandResult { stdout: "x,y,z\n1,2,-3\n", stderr: "Handedness CHANGES.\n" }
+  })
+}
+
+test "a quiet log still says which line is bad" with scenarios {
+  with_tool(() => {
+    write_file("bad.csv", "t,x,y,z\n0,1,2,3\n1,1,oops,3\n")
+    expect run_command("log -q RUB FLU bad.csv position=x,y,z")
+      == refused(`line 3: column "y": expected a number such as -1.5 or 2e-3, but found "oops"`)
   })
 }
