@@ -33,6 +33,7 @@ data Convert {
   position: Text?,        // a position to convert
   rotation: Text?,        // a rotation to convert, as its angles about x, y and z
   file: cli.FileOrDash?,  // convert each line's position, or position and rotation
+  quiet: Bool,            // leave out the account, but still say if the handedness changes
 }
   where file is none or (position is none and rotation is none),
     "--file can't be used with --position or --rotation"
@@ -56,7 +57,10 @@ Match is cli.Cli {
 }
 
 Convert is cli.Cli {
-  position as "-p --position X,Y,Z", rotation as "-r --rotation X,Y,Z", file as "-f --file FILE"
+  position as "-p --position X,Y,Z",
+  rotation as "-r --rotation X,Y,Z",
+  file as "-f --file FILE",
+  quiet as "-q --quiet"
 }
 
 // The user gave something that can't be used.
@@ -136,11 +140,16 @@ fn each_row(file: cli.FileOrDash, handle: fn(Str) fails RowError | RotationError
 }
 
 // Nothing is printed until every row has converted, so that half a file can't pass for the whole.
-fn convert_file(conversion: Conversion, file: cli.FileOrDash) {
-  // No row is printed until standard error has taken the whole account.
+fn convert_file(conversion: Conversion, file: cli.FileOrDash, is_quiet: Bool) {
+  // No row is printed until standard error has taken the whole account. A quiet run owes only the
+  // change of handedness.
   claim before Console.print(_) {
-    any account.of_conversion(told) returned lines {
-      told == conversion and any Stderr.write(bytes) returned :done { bytes == listing(lines) }
+    if is_quiet {
+      has_warned(conversion)
+    } else {
+      any account.of_conversion(told) returned lines {
+        told == conversion and any Stderr.write(bytes) returned :done { bytes == listing(lines) }
+      }
     }
   }
 
@@ -148,17 +157,19 @@ fn convert_file(conversion: Conversion, file: cli.FileOrDash) {
 
   var converted = List<Text>()
   each_row(file, row => converted.push(conversion.pose(rows.parse_pose(row)).row_like(row)))
-  tell(account.of_conversion(conversion))
+  if is_quiet { warn_of_handedness(conversion) } else { tell(account.of_conversion(conversion)) }
   print_lines(converted)
 }
 
 fn convert_options(conversion: Conversion, options: Convert) {
-  // The output begins with the whole account.
-  claim if succeeds {
+  // Unless the run is quiet, the output begins with the whole account.
+  claim if succeeds and not options.quiet {
     any account.of_conversion(told) returned lines {
       told == conversion and io.printed() is some(output) and listing(lines).is_prefix_of(output)
     }
   }
+
+  claim before Console.print(_) { not options.quiet or has_warned(conversion) }
 
   var results = List<Text>()
   if options.position is some(text) {
@@ -175,19 +186,35 @@ fn convert_options(conversion: Conversion, options: Convert) {
     results.push("Rotation {angles} becomes {converted}")
   }
 
-  print_lines(account.of_conversion(conversion))
-  if not results.is_empty() { print_lines([""] + results) }
+  if options.quiet {
+    if results.is_empty() {
+      fail BadInput { message: "with --quiet, give --position, --rotation or --file to convert" }
+    }
+
+    warn_of_handedness(conversion)
+    print_lines(results)
+  } else {
+    print_lines(account.of_conversion(conversion))
+    if not results.is_empty() { print_lines([""] + results) }
+  }
 }
 
 fn convert(from: Str, to: Str, options: Convert) {
-  // However the poses are given, there's an account, and it's for the two codes that were asked
-  // for.
+  // However the poses are given, there's an account or, in a quiet run, word of any change of
+  // handedness. Either is for the two codes that were asked for.
   claim if succeeds { convert_file returned _ or convert_options returned _ }
   claim before account.of_conversion(told) { has_codes(told, from, to) }
+  claim before convert_file(used, _, is_quiet) {
+    has_codes(used, from, to) and is_quiet == options.quiet
+  }
+
+  claim before convert_options(used, passed) {
+    has_codes(used, from, to) and passed.quiet == options.quiet
+  }
 
   conversion = read_conversion(from, to)
   if options.file is some(file) {
-    convert_file(conversion, file)
+    convert_file(conversion, file, options.quiet)
   } else {
     convert_options(conversion, options)
   }
@@ -295,8 +322,30 @@ fn run(command: Command) -> u8 {
   0
 }
 
+// The arguments have been accepted, so no option's value looks like an option. Since -q is the only
+// flag, it can only be at the start of a run of letters, as in -qq or -qp.
+fn count_quiet(arguments: [Text]) -> Int {
+  arguments[..arguments.find("--") else arguments.size].sum(argument => {
+    if argument == "--quiet" { return 1 }
+    letters = argument.strip_prefix("-") else return 0
+    letters.skip(0, "q")
+  })
+}
+
+fn read_command() -> Command {
+  command = cli.read<Command>("axes", reject_repeats: true)
+
+  // `reject_repeats` lets a flag through, and the help would say that a List of them can be
+  // repeated.
+  if count_quiet(Env.args().map(argument => "{argument}")) > 1 {
+    fail cli.invalid("axes", "--quiet was given twice")
+  }
+
+  command
+}
+
 fn main() -> u8 {
-  command = cli.read<Command>("axes", reject_repeats: true) catch error { return cli.report(error) }
+  command = read_command() catch error { return cli.report(error) }
   run(command) catch error {
     match error {
       BadInput(input) => io.report(2, "axes: {system.unquoted_line(input.message)}")

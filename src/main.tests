@@ -530,3 +530,96 @@ test "a quiet log still says which line is bad" with scenarios {
       == refused(`line 3: column "y": expected a number such as -1.5 or 2e-3, but found "oops"`)
   })
 }
+
+test "a quiet convert prints only its results, wherever the option comes" with scenarios {
+  var arguments: List<Text> = ["RUB:m:yxz:deg", "FLU:m:zyx:deg", "-r 10,20,30", "-p 1,2,3"]
+  arguments.insert(each(0..=4), each("--quiet", "-q"))
+  with_tool(() => {
+    expect run_command("convert {arguments.join(" ")}") == printed("""
+      Position 1, 2, 3 becomes -3, -1, 2
+      Rotation 10, 20, 30 becomes -30, -10, 20
+      """)
+    expect run_command("convert RUB:m FLU:cm --position 0.07,1.6,-2 --quiet")
+      == printed("Position 0.07, 1.6, -2 becomes 200, -7, 160")
+  })
+}
+
+test "a quiet file has no account" with scenarios {
+  with_tool(() => {
+    expect run_command(
+      "convert RUF:m:yxz:deg FRU:mm:zyx:deg --quiet --file -",
+      input: "# take 4\n1 2 3\n0.5,1.6,-2,10,20,30\n",
+    ) == printed("3000 1000 2000\n-2000,500,1600,30,10,20")
+  })
+}
+
+test "a quiet convert still says that the handedness changes" with scenarios {
+  (option, stdout) = each(
+    ("-p 1,2,3", "Position 1, 2, 3 becomes 1, 2, -3\n"),
+    ("-r 1,2,3", "Rotation 1, 2, 3 becomes -1, -2, 3\n"),
+    ("-f -", "1 2 -3\n"),
+  )
+  with_tool(() => {
+    expect run_command("convert -q RUB:m:yxz:deg RUF:m:yxz:deg {option}", input: "1 2 3\n")
+      == CommandResult { stdout, stderr: "Handedness CHANGES.\n" }
+  })
+}
+
+test "a quiet convert needs something to convert" with scenarios {
+  with_tool(() => {
+    expect run_command("convert RUB {each("FLU", "RUF")} --quiet")
+      == refused("with --quiet, give --position, --rotation or --file to convert")
+  })
+}
+
+test "a quiet convert refuses bad input with the usual message" with scenarios {
+  arguments = each(
+    "RUB RUD",
+    "RUB:m RUF",
+    "RUB RUD -p 1,2,3",
+    "RUB RUF -p 1,2",
+    "RUB RUF -p 1,2,3 -r 1,2,3",
+    "RUB:m:yxz:rad RUF:m:xyz:rad -r 1e31,0,0",
+    "RUB RUF -f -",
+    "RUB RUF -f missing",
+    "RUB RUF -f - -p 1,2,3",
+    "RUB",
+  )
+  input = "1 2 3\n1 oops 3\n"
+  with_tool(() => {
+    usual = run_command("convert {arguments}", input: input)
+    expect usual.exit_code == 2 and usual.stdout.is_empty()
+    expect run_command("convert {arguments} --quiet", input: input) == usual
+  })
+}
+
+test "--quiet can't be repeated" with scenarios {
+  command = each("convert RUB FLU -p 1,2,3", "log RUB FLU - position=x,y,z")
+  with_tool(() => {
+    expect run_command("{command} {each("--quiet --quiet", "-q --quiet", "-qq")}", input: "x,y,z\n")
+      == refused("--quiet was given twice (see --help)")
+    expect run_command("convert -q RUB FLU -qp 1,2,3")
+      == refused("--quiet was given twice (see --help)")
+    expect run_command("{command} --quiet=yes")
+      == refused("--quiet doesn't take a value (see --help)")
+  })
+}
+
+test "a file's name doesn't count as another --quiet" with scenarios {
+  name = each("q", "-q", "--quiet")
+  with_tool(() => {
+    write_file(name, "1,2,3\n")
+    expect run_command("convert RUB FLU -qf{name}") == printed("-3,-1,2")
+    expect run_command("convert RUB FLU -q --file={name}") == printed("-3,-1,2")
+    expect run_command("log -q RUB FLU -- {name} position=1,2,3") == printed("1,2,3")
+  })
+}
+
+test "only convert and log take --quiet, and their help shows it" with scenarios {
+  with_tool(() => {
+    expect run_command("{each("convert", "log")} --help").stdout.contains("-q, --quiet")
+    option = each("--quiet", "-q")
+    expect run_command("{each("explain RUB", "match -")} {option}", input: "1 2 3 1 2 3\n")
+      == refused("unknown option {option} (see --help)")
+  })
+}
