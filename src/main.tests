@@ -1,6 +1,7 @@
 // These tests run the real main on a simulated machine.
 import server/scenarios { CommandResult, run_command, write_file }
 import ./axes { Axes }
+import ./convention { Angles, LengthUnit }
 
 fn with_tool(scene: fn()) { scenarios.run(main, autostart: false, scene) }
 
@@ -621,5 +622,38 @@ test "only convert and log take --quiet, and their help shows it" with scenarios
     option = each("--quiet", "-q")
     expect run_command("{each("explain RUB", "match -")} {option}", input: "1 2 3 1 2 3\n")
       == refused("unknown option {option} (see --help)")
+  })
+}
+
+data WholeCode { axes: Axes, length: LengthUnit, angles: Angles }
+
+fn WholeCode.code(self) -> Text {
+  Convention { axes: @axes, length: @length, angles: @angles }.code()
+}
+
+test "between any codes, --quiet keeps the results and the change of handedness, and no more" (
+  from: WholeCode,
+  to: WholeCode,
+  pose: [Digits; 6],
+) with scenarios {
+  codes = "{from.code()} {to.code()}"
+  words = pose.map(digits => digits.word(false))
+  row = words.join(",")
+  with_tool(() => {
+    options = "convert {codes} -p {words[..3].join(",")} -r {words[3..].join(",")}"
+    usual = run_command(options).stdout.lines().map(line => "{line}\n")
+    stderr = if usual[1] == "Handedness stays the same.\n" { "" } else { "Handedness CHANGES.\n" }
+    expect run_command("{options} -q")
+      == CommandResult { stdout: usual.last_items(2).join(""), stderr }
+
+    log_text = "x,y,z,a,b,c,i,j,k,w,note\r\n{row},{words[..4].join(",")}, \"1.0\"\r\n"
+    for (command, input) in [
+      ("convert {codes} -f -", "{row}\n"),
+      ("log {codes} - position=x,y,z rotation=a,b,c quaternion=i,j,k,w", log_text),
+      ("log {codes} - attitude=a,b,c", log_text),
+    ] {
+      expect run_command("{command} -q", input: input)
+        == CommandResult { stdout: run_command(command, input: input).stdout, stderr }
+    }
   })
 }

@@ -47,6 +47,11 @@ right_hand converted | cmp - expected
 cut -d , -f 1,8,21- short > expected
 cut -d , -f 1,8,21- converted | cmp - expected
 
+# A quiet run gives the same bytes, and nothing else if the handedness stays the same.
+convert RUB:m:yxz:deg FLU:ft:xzy:rad short --quiet > quiet 2> account
+cmp converted quiet
+[ ! -s account ] || complain "a quiet log had an account"
+
 # A log isn't given without its account, and one that can't be written isn't a success.
 if [ -w /dev/full ]; then
   code=0
@@ -56,4 +61,11 @@ if [ -w /dev/full ]; then
   code=0
   convert RUB:m:yxz:deg RUF:m:yxz:deg short > /dev/full 2> account || code=$?
   [ $code = 101 ] || complain "a lost log went unnoticed"
+  code=0
+  convert -q RUB:m:yxz:deg RUF:m:yxz:deg short > rows 2> /dev/full || code=$?
+  [ $code = 101 ] || complain "a lost warning went unnoticed"
+  [ ! -s rows ] || complain "a quiet log was given without its warning"
+  code=0
+  convert -q RUB:m:yxz:deg FLU:m:yxz:deg short > /dev/full 2> account || code=$?
+  [ $code = 101 ] || complain "a lost quiet log went unnoticed"
 fi

@@ -18,6 +18,11 @@ cat converted | "$PROGRAM" convert FRU:cm:zyx:deg RUB:m:yxz:deg --file - > back 
 grep -q 'Handedness CHANGES' account
 cmp poses back
 
+# A quiet run gives the same rows, and tells only of the change of hand.
+"$PROGRAM" convert RUB:m:yxz:deg FRU:cm:zyx:deg --file poses --quiet > quiet 2> account
+cmp converted quiet
+echo 'Handedness CHANGES.' | cmp - account
+
 # Going by way of another order and unit gives the same angles, once they're rounded as they were.
 "$PROGRAM" convert RUB:m:yxz:deg FLU:m:xzy:rad --file poses > reordered 2> account
 "$PROGRAM" convert FLU:m:xzy:rad RUB:m:yxz:deg --file reordered > back 2> account
@@ -61,4 +66,12 @@ if [ -w /dev/full ]; then
   [ -s error ] || complain "a report was lost with no message"
   expect_lost '1 2 3' convert RUB RUF --file - > rows 2> /dev/full || complain "a lost account went unnoticed"
   [ ! -s rows ] || complain "rows were given without their account"
+
+  # A quiet run needs standard error only if the handedness changes.
+  for given in --file=- --position=1,2,3; do
+    expect_lost '1 2 3' convert -q RUB FLU $given > /dev/full 2> error || complain "lost quiet output went unnoticed"
+    expect_lost '1 2 3' convert -q RUB RUF $given > rows 2> /dev/full || complain "a lost warning went unnoticed"
+    [ ! -s rows ] || complain "results were given without their warning"
+    echo 1 2 3 | "$PROGRAM" convert -q RUB FLU $given > rows 2> /dev/full || complain "failed with nothing to tell"
+  done
 fi
