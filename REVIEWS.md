@@ -76,3 +76,57 @@ These look deliberate, but could hurt a user.
   are each converted as a pose. NOTES.md names only the first.
 
 A pose that's cut short, and a glitch in `match`, do what the owner has already accepted in NOTES.md.
+
+## 2027-01-07, second review, at 3bf06bc
+
+The code hasn't changed since the review above, so its four bugs stand. I looked elsewhere, and found
+one more, which is slight. I found no new way to get a wrong pose or to lose data.
+
+### What I tried
+
+- `match` against an exact model of my own, on 1,500 sets of samples: noisy, flat, tied, tiny, far from
+  the origin or offset, with each form of `--first`. Its fits, count, order, swaps, handedness, misses,
+  nearest candidate, default tolerance and exit code all agreed.
+- `match` on 13 recordings of 162,000 samples, with drift, a dead tool, a late start, or the largest or
+  smallest float. None took 2 s.
+- 20,000 small logs, many with stray quotes, separators and control bytes, against a reader that I wrote
+  from the ticket. Both refused the same 10,797, and the rest agreed byte for byte.
+- 5,700 rotations against 70-digit matrices, from 1e-2 to 1e-15 degrees off right angles, and as large
+  as 9e29. Each faced the same way to within 2e-12.
+- `explain` for all 48 axes and 6 orders, and the swaps in 300 logs' accounts, against what really happens.
+- Negative and oddly written option values, named and non-blocking pipes, and output that's refused at
+  its last byte. Also a log with 1,000 groups, and one of 2.2 GB, which took 20 s and about 6.5 GB.
+
+### Bug
+
+**5. An angle that's worked out in radians can be just outside its range.**
+
+    $ axes convert RUB:m:yxz:deg RUB:m:xyz:rad -q -r 0,120,0
+    Rotation 0, 120, 0 becomes 3.14159265359, 1.047197551197, -3.14159265359
+    $ axes convert RUB:m:yxz:deg RUB:m:xyz:rad -q -r 0,90,0
+    Rotation 0, 90, 0 becomes 0, 1.570796326795, 0
+
+NOTES.md says that these angles are within ±180°, and the middle one within ±90°. So none should be
+beyond pi, 3.141592653589793, or the middle one beyond 1.5707963267948966. They're over by at most
+2.1e-13, and the object faces the right way. But a plain turn of the head gives them, and a tool that
+checks `abs(angle) <= pi` in 64-bit floats would refuse the row. Degrees stay in range.
+
+### For the owner to decide
+
+- **When the origins differ, the nearest candidate can have the wrong handedness.** Here the second tool
+  is `RUF:m`, with its origin at eye level, 1.6 m up. That offset hides the sign of z, so the true code
+  ties with a wrong one. NOTES.md says that only one is shown in a tie, but the report doesn't say that
+  there was one. It does say that nothing fits, and exits with 1.
+
+      $ printf '0.3 1.6 -0.2  0.3 0 0.2\n-0.4 1.2 0.1  -0.4 -0.4 -0.1\n0.1 1.7 0.5  0.1 0.1 -0.5\n' |
+          axes match - --first RUB:m
+      No convention fits 3 samples to within 0.017, in the first tool's unit. The nearest is:
+        first  second  second's x y z  handedness  worst miss
+        RUB:m  RUB:m   +x +y +z        same        1.6
+
+- **One `-nan` refuses a whole log.** NOTES.md says so, but that's how C's `printf` on Linux writes a
+  NaN whose sign bit is set, so a recorder may well write it for lost tracking.
+- **A quiet batch doesn't show a take that has nothing in it.** An empty file for `convert --file`, or a
+  log in which every row is lost, gives exit code 0 and no message.
+- **A lost frame of tabs alone is dropped by `convert --file`,** as a blank line, so later rows no longer
+  line up with their frames. Whoever fixes bug 1 should try it too.
