@@ -187,6 +187,23 @@ test "lines that end with CR alone are refused, and not run together" with scena
   })
 }
 
+test "an empty cell in a row with tabs is refused" with scenarios {
+  command = each("convert RUB:m:yxz:deg FLU:cm:zyx:deg --file -", "match -")
+  line = each("\t\t\t10\t20\t30", "1\t\t3\t\t20", "1 2 3\t \t10 20 30", "\t1 2 3 # a, b", " \t")
+  with_tool(() => {
+    expect run_command(command, input: "1\t2\t3\t10\t20\t30\n{line}\n")
+      == refused("line 2: there's an empty cell before a tab")
+  })
+}
+
+test "a frame of tabs alone doesn't vanish" with scenarios {
+  with_tool(() => {
+    write_file("take.txt", "1\t2\t3\r\n\r\n\t\t\r\n4\t5\t6\r\n")
+    expect run_command("convert RUB FLU --quiet --file take.txt")
+      == refused("line 3: there's an empty cell before a tab")
+  })
+}
+
 test "a position with decimal commas doesn't pass for six numbers" with scenarios {
   command = each("convert RUB:m:yxz:deg RUF:m:yxz:deg -f -", "match -")
   with_tool(() => {
