@@ -31,3 +31,40 @@ test "six numbers are read if they're evenly spaced, in two threes, or have poin
   (first, second) = parse_two_triples(row)
   expect first.texts() + second.texts() == words
 }
+
+// What `convert --file` makes of a line.
+type Reading = skipped | refused | numbers(List<Text>)
+
+fn reading(line: Str) -> Reading {
+  found = in_line(line) catch _ { return :refused }
+  row = found else return :skipped
+  pose = parse_pose(row) catch _ { return :refused }
+  :numbers(pose.position.texts() + (pose.rotation?.texts() else []))
+}
+
+test "whichever cells are empty, no number changes column and no frame vanishes" (
+  values: [i16; 7],
+  is_padded: [Bool; 7],
+) {
+  words = values.map(value => "{value}")
+  for width in 2..=7 {
+    // Each bit says whether a cell has its number.
+    for filled in 0..1 << width {
+      cells = List.filled_by(width, at => {
+        padding = if is_padded[at] { " " } else { "" }
+        "{padding}{if (filled >> at) % 2 == 1 { words[at] } else { "" }}{padding}"
+      })
+
+      expected: Reading = match filled {
+        0b111 => :numbers(words[..3])
+        0b111111 => :numbers(words[..6])
+        else => :refused
+      }
+
+      row = cells.join("\t")
+      expect reading(row) == expected
+      expect reading("{row}\t# a,\t\tb") == if filled == 0 { :skipped } else { expected }
+      expect reading(cells.join(",")) == if filled + 1 == 1 << width { expected } else { :refused }
+    }
+  }
+}
