@@ -5,6 +5,7 @@ import ./swaps { Triple, are_printed }
 pub type RowError =
   | not_a_number(Text)
   | wrong_count(expected: Text, found: Size)
+  | empty_cell
   | decimal_commas
   | lone_return
 
@@ -12,6 +13,7 @@ pub fn RowError.message(self) -> Text {
   match self {
     :not_a_number(word) => "expected a number such as -1.5 or 2e-3, but found \"{word}\""
     :wrong_count(expected, found) => "expected {expected} numbers, but found {found}"
+    :empty_cell => "there's an empty cell before a tab"
     :decimal_commas =>
       "this could be three numbers with decimal commas, so use points, or space the commas evenly"
     :lone_return => "a line has to end with LF or CR LF, and not with CR alone"
@@ -126,12 +128,25 @@ pub fn parse_two_triples(row: Str) -> (Triple, Triple) {
   (Triple { x, y, z }, Triple { x: a, y: b, z: c })
 }
 
+// Splitting a row into words would skip an empty cell, and move the numbers after it to other
+// columns. Where there are commas, it's those that part the cells, and tabs are only padding.
+fn skips_a_cell(row: [u8]) -> Bool {
+  row.has('\t')
+    and not row.has(',')
+    and row.trim_end().split('\t').any(cell => cell.trim().is_empty())
+}
+
 // Returns the part of a file's line that's before any comment, or none if that's blank.
 pub fn in_line(line: [u8]) -> Text? {
   // Lines that end with CR alone arrive as one. Two positions would then pass for a pose, and a
   // comment would hide every row after it.
   if line.trim_end().has('\r') { fail RowError.lone_return }
 
-  row = line.cut('#').0.trim()
+  if line.trim_start().starts_with("#") { return none }
+
+  padded = line.cut('#').0
+  if skips_a_cell(padded) { fail RowError.empty_cell }
+
+  row = padded.trim()
   if row.is_empty() { none } else { row.utf8_lossy() }
 }
