@@ -204,6 +204,15 @@ test "a frame of tabs alone doesn't vanish" with scenarios {
   })
 }
 
+test "a # inside a word doesn't start a comment" with scenarios {
+  (command, start) = each(("convert RUB:m FLU:cm --file -", "0.5 1.6"), ("match -", "4 5 -1 4 5"))
+  word = each("-1.#IND00", "1.#INF00", "3#note")
+  with_tool(() => {
+    expect run_command(command, input: "{start} -1 # fine\n{start} {word}\n")
+      == refused("line 2: expected a number such as -1.5 or 2e-3, but found \"{word}\"")
+  })
+}
+
 test "a position with decimal commas doesn't pass for six numbers" with scenarios {
   command = each("convert RUB:m:yxz:deg RUF:m:yxz:deg -f -", "match -")
   with_tool(() => {
