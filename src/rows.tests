@@ -68,3 +68,19 @@ test "whichever cells are empty, no number changes column and no frame vanishes"
     }
   }
 }
+
+test "wherever a # is put in a row, it never cuts a number short" (values: [i16; 6]) {
+  words = values.map(value => "{value}.25")
+  gap = each(" ", "\t", " \t ", ",", ", ", " ,", "\t,\t")
+  row = words.join(gap)
+  comment = each("", " # a, b#c")
+  for at in 1..=row.size {
+    is_comment = row[at - 1] is ' ' | '\t'
+    is_after_position = row[..at].trim() == words[..3].join(gap)
+    expect reading("{row[..at]}#{row[at..]}{comment}")
+      == if is_comment and is_after_position { :numbers(words[..3]) } else { :refused }
+  }
+
+  for blank in [" ", "\t"] { expect reading("{row}{blank}#1{comment}") == :numbers(words) }
+  for indent in ["", " ", "\t\t"] { expect reading("{indent}#{row}{comment}") == :skipped }
+}
