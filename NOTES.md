@@ -22,7 +22,7 @@ The ticket for `--quiet` leaves these open. Each has the answer that the program
 8. A converted quaternion faces the same way, and loses no digit.
 9. `--quiet` never changes a converted number, or any byte of a converted file or log.
 10. `--quiet` never hides why my input was refused.
-11. An empty cell never makes a row pass for other numbers.
+11. An empty cell or a `#` inside a word never makes a row pass for other numbers.
 
 ## Other rules
 
@@ -63,6 +63,7 @@ The ticket for `--quiet` leaves these open. Each has the answer that the program
 - Lines end with LF or CR LF. A CR in the middle of a line is refused, even in a comment.
 - In a file's row without commas, a tab before the first number is refused, as is more than one between
   two numbers. So is a blank line that has a tab. Tabs may follow the last number, or indent a comment.
+- A `#` starts a comment only at the start of a line, or after a space or tab.
 - A row such as `1,5, 2,5, 3,5` is refused, since it may be one position with decimal commas. With no
   spaces, nothing can tell, so `1,5,2,5,3,5` is six numbers.
 - A converted row has commas if the original did, and otherwise spaces. Comments and blank lines are

@@ -128,6 +128,11 @@ pub fn parse_two_triples(row: Str) -> (Triple, Triple) {
   (Triple { x, y, z }, Triple { x: a, y: b, z: c })
 }
 
+// A # inside a word starts no comment, or -1.#IND00, which is a NaN, would pass for -1.
+fn comment_start(line: [u8]) -> Int? {
+  line.find_all_bytes("#").first_where(at => at == 0 or line[at - 1] is ' ' | '\t')
+}
+
 // Splitting a row into words would skip an empty cell, and move the numbers after it to other
 // columns. Where there are commas, it's those that part the cells, and tabs are only padding.
 fn skips_a_cell(row: [u8]) -> Bool {
@@ -142,11 +147,12 @@ pub fn in_line(line: [u8]) -> Text? {
   // comment would hide every row after it.
   if line.trim_end().has('\r') { fail RowError.lone_return }
 
-  if line.trim_start().starts_with("#") { return none }
-
-  padded = line.cut('#').0
-  if skips_a_cell(padded) { fail RowError.empty_cell }
-
+  comment = comment_start(line)
+  padded = line[..comment else line.size]
   row = padded.trim()
+
+  // Tabs that only indent a comment aren't cells.
+  if row.is_empty() and comment is not none { return none }
+  if skips_a_cell(padded) { fail RowError.empty_cell }
   if row.is_empty() { none } else { row.utf8_lossy() }
 }
