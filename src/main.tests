@@ -213,12 +213,28 @@ test "a # inside a word doesn't start a comment" with scenarios {
   })
 }
 
-test "a position with decimal commas doesn't pass for six numbers" with scenarios {
-  command = each("convert RUB:m:yxz:deg RUF:m:yxz:deg -f -", "match -")
+test "a position with commas in its numbers doesn't pass for six numbers" with scenarios {
+  command = each("convert RUB:mm:yxz:deg FLU:mm:zyx:deg -f -", "match -")
+  row = each("1,234.5, 1,600.0, -2,000.0", "1,5,-2,5, 3,5", "1,5, -2,25, 3,0")
   with_tool(() => {
-    expect run_command(command, input: "1,5, -2,25, 3,0\n") == refused(
-      "line 1: this could be three numbers with decimal commas, so use points, or space the commas evenly"
+    expect run_command(command, input: "1 2 3 1 2 3\n{row}\n") == refused(
+      "line 2: this could be three numbers with decimal commas or thousands separators, so write each as in 1234.5, or space the commas evenly"
     )
+  })
+}
+
+test "tabs, comments and uneven commas are accepted where they can't mislead" with scenarios {
+  input = "\t# take 4\n1\t2\t3\t10\t20\t30\n  \n1 2 3\t10 20 30\t\t#blink\n0.5\t1.6\t-2\t\t\t\r\n"
+    + "#1 2 3\n1,\t2,\t3 #note\n1,2,3, 10,20,30\n 1.5,-2.5, 3.5,-10.0, 20.0,-30.0\n"
+  with_tool(() => {
+    expect run_command("convert RUB:m:yxz:deg FLU:cm:zyx:deg -qf -", input: input) == printed("""
+      -300 -100 200 -30 -10 20
+      -300 -100 200 -30 -10 20
+      200 -50 160
+      -300,-100,200
+      -300,-100,200,-30,-10,20
+      -350,-150,-250,30,10,20
+      """)
   })
 }
 
