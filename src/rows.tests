@@ -16,6 +16,35 @@ test "a position with decimal commas is refused, whatever parts its numbers" (
   expect parse_two_triples(row) fails _
 }
 
+type Thousands = Int where 1000 <= it <= 999_999
+
+test "a position with a comma in each number is refused, if either gap has a space" (
+  wholes: [Thousands; 3],
+  is_negative: [Bool; 3],
+) {
+  ending = each("", ".5", ".", "e-2")
+  words = [0, 1, 2].map(
+    at => "{if is_negative[at] { "-" } else { "" }}{wholes[at].with_commas()}{ending}"
+  )
+  gaps = [",", ", ", " ,", ",\t", "\t,", " , ", " ", "\t"]
+  for first in gaps {
+    for second in gaps {
+      if first == "," and second == "," { continue }
+      row = "{words[0]}{first}{words[1]}{second}{words[2]}"
+      expect parse_pose(row) fails _
+      expect parse_two_triples(row) fails _
+    }
+  }
+}
+
+test "six numbers in pairs are read if any pair's comma isn't directly between digits" {
+  var pairs: List<Text> = ["1,2", "3,4", "5,6"]
+  pairs[each(0..3)] = each("7,-8", "7,+8", "7,.8", "7.,8", "7, 8", "7 ,8", "7,\t8")
+  row = pairs.join(", ")
+  expect parse_pose(row) succeeds
+  expect parse_two_triples(row) succeeds
+}
+
 test "six numbers are read if they're evenly spaced, in two threes, or have points" (
   values: [i16; 6],
   has_space: [Bool; 6],
