@@ -64,8 +64,9 @@ The ticket for `--quiet` leaves these open. Each has the answer that the program
 - In a file's row without commas, a tab before the first number is refused, as is more than one between
   two numbers. So is a blank line that has a tab. Tabs may follow the last number, or indent a comment.
 - A `#` starts a comment only at the start of a line, or after a space or tab.
-- A row such as `1,5, 2,5, 3,5` is refused, since it may be one position with decimal commas. With no
-  spaces, nothing can tell, so `1,5,2,5,3,5` is six numbers.
+- A row of six numbers is refused if its first, third and fifth commas each stand directly between two
+  digits, and its second or fourth has a space or tab beside it. It may be one position, with decimal
+  commas or thousands separators.
 - A converted row has commas if the original did, and otherwise spaces. Comments and blank lines are
   dropped, since a comment may describe the old convention.
 - An option can't be repeated, and `--file` can't be used with `--position` or `--rotation`.

@@ -6,7 +6,7 @@ pub type RowError =
   | not_a_number(Text)
   | wrong_count(expected: Text, found: Size)
   | empty_cell
-  | decimal_commas
+  | commas_in_numbers
   | lone_return
 
 pub fn RowError.message(self) -> Text {
@@ -14,8 +14,7 @@ pub fn RowError.message(self) -> Text {
     :not_a_number(word) => "expected a number such as -1.5 or 2e-3, but found \"{word}\""
     :wrong_count(expected, found) => "expected {expected} numbers, but found {found}"
     :empty_cell => "there's an empty cell before a tab"
-    :decimal_commas =>
-      "this could be three numbers with decimal commas, so use points, or space the commas evenly"
+    :commas_in_numbers => "this could be three numbers with decimal commas or thousands separators, so write each as in 1234.5, or space the commas evenly"
     :lone_return => "a line has to end with LF or CR LF, and not with CR alone"
   }
 }
@@ -37,12 +36,14 @@ pub spec fn holds_triple(row: [u8], at: Int, triple: Triple) -> Bool {
     and spells(words[at + 2], triple.z)
 }
 
-// "1,5, 2,5, 3,5" has six numbers between its commas, but its spaces suggest three.
-fn may_have_decimal_commas(row: Str) -> Bool {
-  [a, b, c, d, e, f] = row.split(',').list() else return false
-  [(b, c), (d, e)].all(((left, right)) => left.trim_end() != left or right.trim_start() != right)
+// "1,5, 2,5, 3,5" and "1,234.5, 1,600.0, -2,000.0" each have six numbers between their commas, but
+// their spaces suggest three.
+fn may_have_commas_in_numbers(row: Str) -> Bool {
+  [a, b, c, d, e, f] = row.bytes.split(',').list() else return false
+  is_spaced = [b.last(), c.first(), d.last(), e.first()].any(byte => byte is some(' ' | '\t'))
+  is_spaced
     and [(a, b), (c, d), (e, f)].all(
-      ((whole, fraction)) => Number.parse("{whole}.{fraction}".trim()) is not none
+      ((left, right)) => left.last() is some('0'..='9') and right.first() is some('0'..='9')
     )
 }
 
@@ -69,7 +70,7 @@ pub fn parse_triple(row: Str) -> Triple {
 }
 
 spec fn has_six_words(row: Str) -> Bool {
-  words_of(row).size == 6 and not may_have_decimal_commas(row)
+  words_of(row).size == 6 and not may_have_commas_in_numbers(row)
 }
 
 pub data Pose { position: Triple, rotation: Triple? }
@@ -88,7 +89,7 @@ pub fn parse_pose(row: Str) -> Pose {
   numbers = parse_numbers(row)
   match numbers {
     [x, y, z] => Pose { position: Triple { x, y, z }, rotation: none }
-    [_, _, _, _, _, _] if may_have_decimal_commas(row) => fail RowError.decimal_commas
+    [_, _, _, _, _, _] if may_have_commas_in_numbers(row) => fail RowError.commas_in_numbers
     [x, y, z, a, b, c] => Pose {
       position: Triple { x, y, z },
       rotation: Triple { x: a, y: b, z: c },
@@ -124,7 +125,7 @@ pub fn parse_two_triples(row: Str) -> (Triple, Triple) {
 
   numbers = parse_numbers(row)
   [x, y, z, a, b, c] = numbers else fail RowError.wrong_count("6", numbers.size)
-  if may_have_decimal_commas(row) { fail RowError.decimal_commas }
+  if may_have_commas_in_numbers(row) { fail RowError.commas_in_numbers }
   (Triple { x, y, z }, Triple { x: a, y: b, z: c })
 }
 

@@ -45,20 +45,25 @@ test "six numbers in pairs are read if any pair's comma isn't directly between d
   expect parse_two_triples(row) succeeds
 }
 
-test "six numbers are read if they're evenly spaced, in two threes, or have points" (
+test "six numbers are read if they're evenly spaced, or in two threes" (values: [i16; 6]) {
+  words = values.map(value => "{value}")
+  row = each(words.join(","), words.join(", "), "{words[..3].join(",")}, {words[3..].join(",")}")
+  (first, second) = parse_two_triples(row)
+  expect first.texts() + second.texts() == words
+}
+
+test "six numbers with points are read, unless they're spaced like three" (
   values: [i16; 6],
   has_space: [Bool; 6],
 ) {
   words = values.map(value => "{value}")
-  padded = List.filled_by(6, at => "{if has_space[at] { " " } else { "" }}{words[at]}.0")
-  row = each(
-    words.join(","),
-    words.join(", "),
-    "{words[..3].join(",")}, {words[3..].join(",")}",
-    padded.join(","),
-  )
-  (first, second) = parse_two_triples(row)
-  expect first.texts() + second.texts() == words
+  row = List.filled_by(6, at => "{if has_space[at] { " " } else { "" }}{words[at]}.0").join(",")
+  if (has_space[2] or has_space[4]) and [1, 3, 5].all(at => not has_space[at] and values[at] >= 0) {
+    expect parse_two_triples(row) fails :commas_in_numbers
+  } else {
+    (first, second) = parse_two_triples(row)
+    expect first.texts() + second.texts() == words
+  }
 }
 
 // What `convert --file` makes of a line.
