@@ -284,6 +284,23 @@ test "match lists every convention that fits, with the closest first" with scena
   })
 }
 
+test "if nothing fits, match lists each candidate that ties for nearest" with scenarios {
+  input = "2 1.6 -0.2 2 0 0.2\n-1.8 1.2 0.3 -1.8 -0.4 -0.3\n0.1 1.7 0.5 0.1 0.1 -0.5\n"
+  with_tool(() => {
+    expect run_command("match - --first RUB:m", input: input) == CommandResult {
+      exit_code: 1,
+      stdout: """
+        No convention fits 3 samples to within 0.02, in the first tool's unit. 2 tie for nearest:
+          first  second  second's x y z  handedness  worst miss
+          RUB:m  RUB:m   +x +y +z        same        1.6
+          RUB:m  RUF:m   +x +y -z        CHANGES     1.6
+        Check that the two tools share an origin, or raise --tolerance.
+
+        """,
+    }
+  })
+}
+
 test "the worst miss that's shown agrees with the verdict" with scenarios {
   with_tool(() => {
     miss = run_command("match - --first RUB:m -t 1.0003", input: "10 20 30 10 20 31.0004")
