@@ -2,7 +2,7 @@
 import ./axes { Axes, Axis, determinant }
 import ./convention { Convention }
 import ./conversion { Conversion }
-import ./matching { Fit, Sample, all_agree, is_candidate }
+import ./matching { Fit, Sample, all_agree, are_the_nearest, is_candidate }
 import ./number { Number, is_printed }
 import ./swaps { Swaps }
 
@@ -10,7 +10,8 @@ import ./swaps { Swaps }
 // in for a first tool that's unknown.
 const stand_in = Convention { axes: Axes { x: :right, y: :up, z: :back } }
 
-pub data Report { lines: List<Text>, fits: List<Fit> }
+// `nearest` is empty unless `fits` is.
+pub data Report { lines: List<Text>, fits: List<Fit>, nearest: List<Fit> }
 
 // Where the second tool's x, y and z come from, as in "-z +x +y".
 fn formula(conversion: Conversion) -> Text {
@@ -109,17 +110,18 @@ fn stand_in_lines(known: Convention?) -> List<Text> {
 pub fn of_samples(samples: [Sample], known: Convention?, given_tolerance: Number?) -> Report {
   spec limit = given_tolerance else matching.default_tolerance(samples)
   claim are_the_fits(result.fits, known else stand_in, samples, limit)
+  claim if result.fits.is_empty() {
+    are_the_nearest(result.nearest, known else stand_in, samples)
+  } else {
+    result.nearest.is_empty()
+  }
 
-  // Below the count and the heading is a row for each fit, or else a row for the nearest miss.
-  spec end = 2 + max(result.fits.size, 1)
+  // Below the count and the heading is a row for each fit, or else a row for each nearest miss.
+  spec end = 2 + result.fits.size + result.nearest.size
   claim result.lines.size >= end
   claim every at, fit in result.fits { is_row_for(result.lines[2 + at], fit, limit) }
+  claim every at, miss in result.nearest { is_row_for(result.lines[2 + at], miss, limit) }
   claim result.fits.is_empty() == result.lines[0].starts_with("No convention fits")
-  claim if result.fits.is_empty() {
-    any miss: Fit {
-      miss.is_nearest(known else stand_in, samples) and is_row_for(result.lines[2], miss, limit)
-    }
-  }
 
   // Only rows are indented, so there are no more of them.
   claim every line in result.lines[end..] { not line.starts_with(" ") }
@@ -127,11 +129,12 @@ pub fn of_samples(samples: [Sample], known: Convention?, given_tolerance: Number
   first = known else stand_in
   tolerance = given_tolerance else matching.default_tolerance(samples)
   fits = closest_first(first, samples, tolerance)
+  nearest: List<Fit> = if fits.is_empty() { [matching.nearest(first, samples)] } else { [] }
   question =
     "{samples.size.with_noun("sample", "samples")} to within {tolerance}, in the first tool's unit"
   lines: List<Text> = match fits.size {
     0 => ["No convention fits {question}. The nearest is:"]
-      + fit_table([matching.nearest(first, samples)], tolerance)
+      + fit_table(nearest, tolerance)
       + ["Check that the two tools share an origin, or raise --tolerance."]
     1 => ["1 convention fits {question}:"] + fit_table(fits, tolerance)
     else => ["{fits.size} conventions fit {question}:"]
@@ -139,5 +142,5 @@ pub fn of_samples(samples: [Sample], known: Convention?, given_tolerance: Number
       + ["To tell them apart, add a sample whose three coordinates are large, and differ in size."]
   }
 
-  Report { lines: lines + stand_in_lines(known), fits }
+  Report { lines: lines + stand_in_lines(known), fits, nearest }
 }

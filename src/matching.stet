@@ -246,6 +246,26 @@ pub spec fn Fit.is_nearest(self, known: Convention, samples: [Sample]) -> Bool {
   }
 }
 
+// Whatever tolerance lets any candidate fit, this candidate fits too.
+spec fn is_nearest(known: Convention, samples: [Sample], conversion: Conversion) -> Bool {
+  is_candidate(known, conversion) and every other: Conversion {
+    every tolerance: Number {
+      if is_candidate(known, other)
+          and tolerance.numerator.value() >= 0
+          and all_agree(samples, other, tolerance) {
+        all_agree(samples, conversion, tolerance)
+      }
+    }
+  }
+}
+
+// There's a fit for each nearest candidate, and for no other.
+pub spec fn are_the_nearest(fits: [Fit], known: Convention, samples: [Sample]) -> Bool {
+  (every conversion: Conversion {
+    fits.any(fit => fit.conversion == conversion) == is_nearest(known, samples, conversion)
+  }) and (every fit in fits { fit.is_measured_on(samples) })
+}
+
 spec fn Fit.is_as_near_as(self, other: Conversion, samples: [Sample]) -> Bool {
   every tolerance: Number {
     if tolerance.numerator.value() >= 0 and all_agree(samples, other, tolerance) {
