@@ -23,6 +23,7 @@ The ticket for `--quiet` leaves these open. Each has the answer that the program
 9. `--quiet` never changes a converted number, or any byte of a converted file or log.
 10. `--quiet` never hides why my input was refused.
 11. An empty cell or a `#` inside a word never makes a row pass for other numbers.
+12. When nothing fits, every nearest candidate is listed, and no other.
 
 ## Other rules
 
@@ -70,8 +71,8 @@ The ticket for `--quiet` leaves these open. Each has the answer that the program
 - A converted row has commas if the original did, and otherwise spaces. Comments and blank lines are
   dropped, since a comment may describe the old convention.
 - An option can't be repeated, and `--file` can't be used with `--position` or `--rotation`.
-- `match` lists the closest fit first. If nothing fits, it shows the nearest candidate as a miss,
-  and only one of them in a tie.
+- `match` lists the closest fit first. If nothing fits, it lists every candidate with the least worst
+  miss, compared exactly, in the order that equally close fits have.
 - The worst miss is compared with the tolerance exactly. It's shown rounded up to 3 significant
   digits, or to the tolerance if that comes first.
 - In `match`, a pair of codes with no units means that the two tools use the same one.

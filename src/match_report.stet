@@ -99,6 +99,10 @@ fn closest_first(first: Convention, samples: [Sample], tolerance: Number) -> Lis
   fits
 }
 
+fn nearest_words(count: Int) -> Text {
+  if count == 1 { "The nearest is" } else { "{count} tie for nearest" }
+}
+
 fn stand_in_lines(known: Convention?) -> List<Text> {
   if known is not none { return [] }
   [
@@ -129,11 +133,11 @@ pub fn of_samples(samples: [Sample], known: Convention?, given_tolerance: Number
   first = known else stand_in
   tolerance = given_tolerance else matching.default_tolerance(samples)
   fits = closest_first(first, samples, tolerance)
-  nearest: List<Fit> = if fits.is_empty() { [matching.nearest(first, samples)] } else { [] }
+  nearest: List<Fit> = if fits.is_empty() { matching.nearest(first, samples) } else { [] }
   question =
     "{samples.size.with_noun("sample", "samples")} to within {tolerance}, in the first tool's unit"
   lines: List<Text> = match fits.size {
-    0 => ["No convention fits {question}. The nearest is:"]
+    0 => ["No convention fits {question}. {nearest_words(nearest.size)}:"]
       + fit_table(nearest, tolerance)
       + ["Check that the two tools share an origin, or raise --tolerance."]
     1 => ["1 convention fits {question}:"] + fit_table(fits, tolerance)

@@ -51,7 +51,15 @@ test "each fit has one row, with the closest first" (
   report = of_samples(samples, known, tolerance)
   listed = rows(report)
   if fitting.is_empty() {
-    expect listed.map(row => row[1]) == [matching.nearest(known, samples).conversion.to.code()]
+    nearest = matching.nearest(known, samples)
+    expect listed.map(row => row[1]) == nearest.map(fit => fit.conversion.to.code())
+    expect report.lines[0].ends_with(
+      if listed.size == 1 { ". The nearest is:" } else { ". {listed.size} tie for nearest:" }
+    )
+
+    // They're in the order that they'd have as fits.
+    as_fits = rows(of_samples(samples, known, nearest[0].worst_miss))
+    expect listed.map(row => "{row[0]} {row[1]}") == as_fits.map(row => "{row[0]} {row[1]}")
     return
   }
 

@@ -240,10 +240,41 @@ fn Sample.is_nearer(self, conversion: Conversion, miss: Number) -> Bool {
 }
 
 // The fit is a candidate's, and no candidate fits at a tolerance that's below its worst miss.
-pub spec fn Fit.is_nearest(self, known: Convention, samples: [Sample]) -> Bool {
+spec fn Fit.has_least_miss(self, known: Convention, samples: [Sample]) -> Bool {
   is_candidate(known, @conversion) and @is_measured_on(samples) and every other: Conversion {
     if is_candidate(known, other) { @is_as_near_as(other, samples) }
   }
+}
+
+spec fn Fit.is_as_near_as(self, other: Conversion, samples: [Sample]) -> Bool {
+  every tolerance: Number {
+    if tolerance.numerator.value() >= 0 and all_agree(samples, other, tolerance) {
+      @worst_miss.is_no_more_than(tolerance)
+    }
+  }
+}
+
+// Returns the candidate with the smallest worst miss, or the first of them in a tie.
+fn first_nearest(known: Convention, samples: [Sample]) -> Fit {
+  claim result.has_least_miss(known, samples)
+
+  conversions = candidates(known)
+  var best = Fit.of(conversions[0], samples), telling = List<Int>()
+  for at in 1..conversions.size {
+    invariant is_candidate(known, best.conversion) and best.is_measured_on(samples)
+    invariant every tried in conversions[..at] { best.is_as_near_as(tried, samples) }
+
+    conversion = conversions[at]
+    if all_pass(samples, edit telling, sample => sample.is_nearer(conversion, best.worst_miss)) {
+      spec before = best
+      best = Fit.of(conversion, samples)
+      proof nearer_than_the_best(best, before, samples, conversions[..at])
+    } else {
+      proof one_sample_settles_it(best, conversion, samples)
+    }
+  }
+
+  best
 }
 
 // Whatever tolerance lets any candidate fit, this candidate fits too.
@@ -266,33 +297,10 @@ pub spec fn are_the_nearest(fits: [Fit], known: Convention, samples: [Sample]) -
   }) and (every fit in fits { fit.is_measured_on(samples) })
 }
 
-spec fn Fit.is_as_near_as(self, other: Conversion, samples: [Sample]) -> Bool {
-  every tolerance: Number {
-    if tolerance.numerator.value() >= 0 and all_agree(samples, other, tolerance) {
-      @worst_miss.is_no_more_than(tolerance)
-    }
-  }
-}
+// Returns every candidate that has the smallest worst miss, in the order that `fitting` gives.
+pub fn nearest(known: Convention, samples: [Sample]) -> List<Fit> {
+  claim are_the_nearest(result, known, samples) and not result.is_empty()
 
-// Returns the candidate with the smallest worst miss, or the first of them in a tie.
-pub fn nearest(known: Convention, samples: [Sample]) -> Fit {
-  claim result.is_nearest(known, samples)
-
-  conversions = candidates(known)
-  var best = Fit.of(conversions[0], samples), telling = List<Int>()
-  for at in 1..conversions.size {
-    invariant is_candidate(known, best.conversion) and best.is_measured_on(samples)
-    invariant every tried in conversions[..at] { best.is_as_near_as(tried, samples) }
-
-    conversion = conversions[at]
-    if all_pass(samples, edit telling, sample => sample.is_nearer(conversion, best.worst_miss)) {
-      spec before = best
-      best = Fit.of(conversion, samples)
-      proof nearer_than_the_best(best, before, samples, conversions[..at])
-    } else {
-      proof one_sample_settles_it(best, conversion, samples)
-    }
-  }
-
-  best
+  worst_miss = first_nearest(known, samples).worst_miss
+  fitting(known, samples, worst_miss).map(conversion => Fit { conversion, worst_miss })
 }

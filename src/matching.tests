@@ -87,14 +87,23 @@ test "a code is listed just when a simple model says that it fits" (
   }
 }
 
-test "no candidate is nearer than the nearest" (
+test "the nearest are just those with the least worst miss, in the candidates' order" (
   known: Convention,
   first: [Small; 3],
   second: [Small; 3],
 ) {
   samples = [Sample { first: exact(first), second: exact(second) }, sample("1 2 3", "-2 1 3")]
-  best = nearest(known, samples)
-  listed = fitting(known, samples, best.worst_miss)
-  expect listed.has(best.conversion)
-  expect listed.all(conversion => Fit.of(conversion, samples).worst_miss.equals(best.worst_miss))
+  listed = nearest(known, samples)
+  least = listed[0].worst_miss
+  measured = candidates(known)
+    .map(conversion => Fit.of(conversion, samples))
+    .filter(fit => fit.worst_miss.is_at_most(least))
+  expect listed.map(fit => fit.conversion) == measured.map(fit => fit.conversion)
+  expect (listed + measured).all(fit => fit.worst_miss.equals(least))
+}
+
+test "misses tie only if they're exactly equal, however they're written" {
+  (z, count) = each(("0.8", 2), ("80.00e-2", 2), ("0.800000000000000000000001", 1))
+  samples = [sample("9 5 0", "9 3.4 0"), sample("0 0 0.8", "0 0 {z}")]
+  expect nearest(Convention.parse("RUB:m"), samples).size == count
 }
