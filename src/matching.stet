@@ -3,6 +3,7 @@ import ./axes { Axes, Axis, Direction }
 import ./convention { Convention, LengthUnit }
 import ./conversion { Conversion, position_stays_put, reach_along_axis, unit_size }
 import ./number { Number }
+import ./scales { Scales, brings_near }
 import ./swaps { Triple, reach_denominator, reach_numerator }
 
 part proofs/matching
@@ -128,21 +129,12 @@ fn Sample.misses(self, conversion: Conversion) -> Triple {
   misses
 }
 
-fn Sample.fits(self, conversion: Conversion, tolerance: Number) -> Bool {
-  claim result == @agrees(conversion, tolerance)
-
-  misses = @misses(conversion)
-  misses.x.is_at_most(tolerance)
-    and misses.y.is_at_most(tolerance)
-    and misses.z.is_at_most(tolerance)
-}
-
 // If the second tool's position really is the first's, converted, then that conversion fits it at
 // any tolerance. So the true convention is never the one that's left out.
 pub proof fn the_truth_fits(conversion: Conversion, first: Triple, tolerance: Number) {
   require tolerance.numerator.value() >= 0
 
-  claim Sample { first, second: conversion.position(first) }.fits(conversion, tolerance)
+  claim Sample { first, second: conversion.position(first) }.agrees(conversion, tolerance)
 
   spec sample = Sample { first, second: conversion.position(first) }
   prove every toward: Direction { sample.is_close(conversion, tolerance, toward) } by {
@@ -150,24 +142,38 @@ pub proof fn the_truth_fits(conversion: Conversion, first: Triple, tolerance: Nu
   }
 }
 
-// A sample that rules out one candidate often rules out the next, and may lie at the end of a long
-// recording. So the positions of those that have done so are kept in `telling`, and tried first.
-// It's inline so that a caller's proof knows that the call of `passes` which said no has returned.
-inline fn all_pass(samples: [Sample], edit telling: List<Int>, passes: fn(Sample) -> Bool) -> Bool {
-  claim result == samples.all(passes)
+// By some conversion, the first tool's coordinate on one axis is the second's on another, times a
+// scale.
+data Link { first: Axis, second: Axis, scale: Number }
 
-  for at in telling {
-    if not passes(samples[at]) { return false }
+fn Link.of(conversion: Conversion, first: Axis) -> Link {
+  (from, to) = (conversion.from, conversion.to)
+  direction = from.axes.direction(first)
+  second = to.axes.axis_on(direction.line)
+  size = Number.of(to.length?.micrometers else 1, from.length?.micrometers else 1)
+  Link {
+    first,
+    second,
+    scale: if to.axes.direction(second) == direction { size } else { size.negated() },
   }
+}
 
-  for at, sample in samples {
-    if not passes(sample) {
-      telling.push(at)
-      return false
+// The scales that take every sample's coordinate on the second tool's axis near the first's.
+fn shared_scales(samples: [Sample], first: Axis, second: Axis, tolerance: Number) -> Scales {
+  claim every scale: Number {
+    result.includes(scale) == every sample in samples {
+      brings_near(scale, sample.first.at(first), sample.second.at(second), tolerance)
     }
   }
 
-  true
+  var scales = Scales.unlimited
+  for sample in samples {
+    scales =
+      scales.intersection(Scales.of(sample.first.at(first), sample.second.at(second), tolerance))
+    if scales is :empty { break }
+  }
+
+  scales
 }
 
 // Returns every conversion from the first tool to the second that all of the samples fit.
@@ -177,19 +183,14 @@ pub fn fitting(known: Convention, samples: [Sample], tolerance: Number) -> List<
       == (is_candidate(known, conversion) and all_agree(samples, conversion, tolerance))
   }
 
-  conversions = candidates(known)
-  var fits = List<Conversion>(), telling = List<Int>()
-  for at, conversion in conversions {
-    invariant every tried: Conversion {
-      fits.has(tried) == (conversions[..at].has(tried) and all_agree(samples, tried, tolerance))
-    }
-
-    if all_pass(samples, edit telling, sample => sample.fits(conversion, tolerance)) {
-      fits.push(conversion)
-    }
-  }
-
-  fits
+  // The samples are gone through for each pair of axes, and not for each candidate, since all 1,008
+  // of those may fit.
+  scales =
+    Axis.all.map(first => Axis.all.map(second => shared_scales(samples, first, second, tolerance)))
+  candidates(known).filter(conversion => Axis.all.all(axis => {
+    link = Link.of(conversion, axis)
+    scales[Int(link.first)][Int(link.second)].has(link.scale)
+  }))
 }
 
 // Tracking data is noisy, and its unit may be unknown, so this is 1% of the first tool's largest
@@ -252,6 +253,26 @@ spec fn Fit.is_as_near_as(self, other: Conversion, samples: [Sample]) -> Bool {
       @worst_miss.is_no_more_than(tolerance)
     }
   }
+}
+
+// A sample that rules out one candidate often rules out the next, and may lie at the end of a long
+// recording. So the positions of those that have done so are kept in `telling`, and tried first.
+// It's inline so that a caller's proof knows that the call of `passes` which said no has returned.
+inline fn all_pass(samples: [Sample], edit telling: List<Int>, passes: fn(Sample) -> Bool) -> Bool {
+  claim result == samples.all(passes)
+
+  for at in telling {
+    if not passes(samples[at]) { return false }
+  }
+
+  for at, sample in samples {
+    if not passes(sample) {
+      telling.push(at)
+      return false
+    }
+  }
+
+  true
 }
 
 // Returns the candidate with the smallest worst miss, or the first of them in a tie.

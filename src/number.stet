@@ -151,6 +151,14 @@ pub fn Number.max(self, other: Number) -> Number {
   if @is_at_most(other) { other } else { self }
 }
 
+pub fn Number.min(self, other: Number) -> Number {
+  claim every limit: Number {
+    limit.is_no_more_than(result) == (limit.is_no_more_than(self) and limit.is_no_more_than(other))
+  }
+
+  if @is_at_most(other) { self } else { other }
+}
+
 fn Number.nearest_integer(self) -> Integer {
   @numerator.div_rounded(@denominator, :half_even) else panic("a denominator is positive")
 }

@@ -38,7 +38,7 @@ grep -q 'RUB:m  FRU:cm  -z +x +y  *CHANGES  *0$' report
 
 # Wherever the samples that settle it lie, the 1,008 candidates don't each go through the recording.
 match_in_time() {
-  timeout 60 "$PROGRAM" match - > report || true
+  timeout 20 "$PROGRAM" match - > report || true
   grep -q "^$1" report || { echo "match was too slow, or wrong, with $2"; exit 1; }
 }
 
@@ -46,6 +46,12 @@ match_in_time() {
 { cat pairs; echo 9999 9999 9999 0 0 0; } | match_in_time 'No convention fits' 'one glitch'
 { cat pairs; echo 0 0 0 9999 0 0; echo 900 -800 700 1 2 3; echo -700 900 800 3 1 2; } |
   match_in_time 'No convention fits' 'several glitches'
+
+# Nor do those that tie for nearest, whether the second tool is dead or a glitch keeps coming back.
+awk '{ print $1, $2, $3, 0, 0, 0 }' pairs | match_in_time 'No .* 1008 tie for nearest:' 'a dead tool'
+[ "$(sort -u report | grep -c '^  RUB')" = 1008 ]
+awk '{ print NR % 50 ? $0 : "999999 999999 999999 0 0 0" }' pairs |
+  match_in_time 'No .* 1008 tie for nearest:' 'a repeated glitch'
 
 # Output that can't be written is neither a success nor a miss. Rows aren't given without their
 # account, which may be all that says that the handedness changes.
