@@ -139,6 +139,27 @@ test "convert says when angles are rounded or worked out afresh" with scenarios 
   })
 }
 
+test "a worked-out angle isn't rounded past its range, and no other angle changes" with scenarios {
+  codes = "RUB:m:yxz:deg RUB:m:xyz:rad"
+  (before, after) = each(
+    ("0,120,0", "3.141592653589,1.047197551197,-3.141592653589"),
+    ("0,90,0", "0,1.570796326794,0"),
+    ("0,-90,0", "0,-1.570796326794,0"),
+    ("90,0,0", "1.570796326795,0,0"),
+    ("10,20,30", "0.185486334747,0.343541849796,0.460479962943"),
+  )
+  with_tool(() => {
+    expect run_command("convert -q {codes} -r {before}")
+      == printed("Rotation {before} becomes {after}".replace(",", ", "))
+    expect run_command("convert -q {codes} -f -", input: "0,0,0,{before}")
+      == printed("0,0,0,{after}")
+    for group in ["rotation=x,y,z", "attitude=y,x,z"] {
+      expect run_command("log -q {codes} - {group}", input: "x,y,z\n{before}\n")
+        == printed("x,y,z\n{after}")
+    }
+  })
+}
+
 test "a rotation that can't be converted is refused" with scenarios {
   with_tool(() => {
     expect run_command("convert RUB:m:yxz:deg RUF:m -r 1,2,3")
