@@ -2,7 +2,7 @@
 import ./axes { Axes, Axis, Direction, determinant }
 import ./convention { Convention, LengthUnit }
 import ./number { Number }
-import ./rotation { RotationChange, are_same_angles, has_huge_angle }
+import ./rotation { RotationChange, are_in_range, are_same_angles, has_huge_angle }
 import ./rows { Pose }
 import ./swaps {
   Swaps, Triple, reach_denominator, reach_numerator, swaps_never_move_a_point,
@@ -81,6 +81,9 @@ pub spec fn Conversion.can_turn(self, angles: Triple) -> Bool {
 pub fn Conversion.rotation(self, angles: Triple) -> Triple {
   claim succeeds == @can_turn(angles)
   claim if @keeps_sequence() and succeeds { @is_same_turn(angles, result) }
+  claim if not @keeps_sequence() and succeeds {
+    @to.angles is some(style) and are_in_range(result, style)
+  }
 
   change = RotationChange.between(@from, @to) else fail RotationError.no_angles_in_code
   spec swapped = change.swaps().apply(angles)

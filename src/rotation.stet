@@ -115,6 +115,24 @@ spec fn is_huge(angle: Number) -> Bool {
     > 1_000_000_000_000_000 * 1_000_000_000_000_000 * angle.denominator.value()
 }
 
+// The angle's size is at most this many right angles. The digits of pi/2 are cut short, and not
+// rounded up.
+spec fn is_within(angle: Number, right_angles: Int, unit: AngleUnit) -> Bool {
+  (top, bottom) = if unit == :degrees {
+    (90, 1)
+  } else {
+    (1_570_796_326_794_896, 1_000_000_000_000_000)
+  }
+
+  angle.numerator.magnitude.value() * bottom <= right_angles * top * angle.denominator.value()
+}
+
+pub spec fn are_in_range(angles: Triple, style: Angles) -> Bool {
+  is_within(angles.at(style.order.first), 2, style.unit)
+    and is_within(angles.at(style.order.second), 1, style.unit)
+    and is_within(angles.at(style.order.third), 2, style.unit)
+}
+
 pub fn RotationChange.apply(self, angles: Triple) -> Triple {
   // Where swaps and signs are enough, nothing else is done.
   claim if @swapped_order() == @to.order and @from.unit == @to.unit {
@@ -125,6 +143,7 @@ pub fn RotationChange.apply(self, angles: Triple) -> Triple {
     are_same_angles(result, @swaps().apply(angles), @from.unit, @to.unit)
   }
 
+  claim if @swapped_order() != @to.order and succeeds { are_in_range(result, @to) }
   claim fails
     == ((@swapped_order() != @to.order or @from.unit != @to.unit) and has_huge_angle(angles))
 

@@ -40,15 +40,13 @@ test "whole turns are taken out exactly, and an angle too large for that is refu
   expect turned("RUB:m:yxz:rad", "RUB:m:xyz:rad", "-1.1e30, 0, 0") fails AngleTooLarge {}
 }
 
-// In radians, the limits are rounded as the angles are.
+// This checks what's printed, as a tool that reads it into floats would.
 fn expect_within_half_a_turn(angles: Triple, style: Angles) {
-  (half, quarter) = match style.unit {
-    :degrees => (Number.of(180), Number.of(90))
-    :radians => (Number.of(3_141_592_653_590, 10.pow(12)), Number.of(1_570_796_326_795, 10.pow(12)))
+  half = if style.unit == :degrees { 180.0 } else { tau / 2.0 }
+  for axis in Axis.all {
+    angle = angles.at(axis).text().to_float() else panic("that's a number")
+    expect angle.abs() <= if axis == style.order.second { half / 2.0 } else { half }
   }
-
-  expect angles.largest_size().is_at_most(half)
-  expect angles.at(style.order.second).abs().is_at_most(quarter)
 }
 
 fn expect_same_facing(change: RotationChange, before: Triple) {
