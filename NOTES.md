@@ -24,6 +24,8 @@ The ticket for `--quiet` leaves these open. Each has the answer that the program
 10. `--quiet` never hides why my input was refused.
 11. An empty cell or a `#` inside a word never makes a row pass for other numbers.
 12. When nothing fits, every nearest candidate is listed, and no other.
+13. An angle that's worked out for another order is printed within ±180°, and the middle one within
+    ±90°, in either unit.
 
 ## Other rules
 
@@ -54,8 +56,8 @@ The ticket for `--quiet` leaves these open. Each has the answer that the program
 - A length unit in only one of two codes is refused. So is a rotation, unless both codes are whole.
 - Numbers are printed as plain decimals, with no exponent, no trailing zeros and no minus on zero.
 - An exponent beyond ±999 and infinity are refused. So is NaN, unless it's in a log's lost group.
-- Angles that are only swapped, flipped or put in another unit aren't wrapped to one turn. Angles
-  that are worked out for another order are within ±180°, and the middle one is within ±90°.
+- Angles that are only swapped, flipped or put in another unit aren't wrapped to one turn. One that's
+  worked out for another order is rounded toward zero if the nearest would be outside its range.
 - An angle beyond ±1e30 is refused if it has to be put in another order or unit.
 
 ### `convert` and `match`

@@ -42,9 +42,24 @@ fn to_radians(angle: Number, unit: AngleUnit) -> F64 {
   angle.over(full_turn(unit)).remainder() * tau
 }
 
-fn from_radians(radians: F64, unit: AngleUnit) -> Number {
+// Half a turn, or for the middle angle a quarter, rounded toward zero at `angle_places`.
+table range_end(unit: AngleUnit, is_middle: Bool) -> Number {
+  :degrees | false => Number.of(180)
+  :degrees | true  => Number.of(90)
+  :radians | false => Number.of(3_141_592_653_589, 1_000_000_000_000)
+  :radians | true  => Number.of(1_570_796_326_794, 1_000_000_000_000)
+}
+
+// Rounds to the nearest, unless that would leave the angle's range. The angle itself is in range,
+// so rounding it toward zero then gives the range's end.
+fn from_radians(radians: F64, unit: AngleUnit, is_middle: Bool) -> Number {
+  claim is_within(result, if is_middle { 1 } else { 2 }, unit)
+
   angle = if unit == :degrees { radians.to_degrees() } else { radians }
-  Number.parse(angle.to_fixed(angle_places(unit))) else panic("an Euler angle is finite")
+  nearest = Number.parse(angle.to_fixed(angle_places(unit))) else panic("an Euler angle is finite")
+  end = range_end(unit, is_middle)
+  if nearest.abs().is_at_most(end) { return nearest }
+  if radians < 0.0 { end.negated() } else { end }
 }
 
 // Finds the angles that give the same rotation in another order. The formulas only compare the axes
@@ -66,7 +81,7 @@ fn reorder(angles: Triple, from: Angles, to: Angles) -> Triple {
       third
     }
 
-    from_radians(radians, to.unit)
+    from_radians(radians, to.unit, axis == to.order.second)
   })
 }
 
