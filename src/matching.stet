@@ -187,6 +187,15 @@ pub fn fitting(known: Convention, samples: [Sample], tolerance: Number) -> List<
   // of those may fit.
   scales =
     Axis.all.map(first => Axis.all.map(second => shared_scales(samples, first, second, tolerance)))
+  prove every conversion: Conversion {
+    all_agree(samples, conversion, tolerance) == every axis: Axis {
+      link = Link.of(conversion, axis)
+      scales[Int(link.first)][Int(link.second)].includes(link.scale)
+    }
+  } by {
+    links_settle_a_fit(samples, conversion, tolerance)
+  }
+
   candidates(known).filter(conversion => Axis.all.all(axis => {
     link = Link.of(conversion, axis)
     scales[Int(link.first)][Int(link.second)].has(link.scale)
