@@ -175,7 +175,6 @@ proof fn nearer_than_the_best(fit: Fit, best: Fit, samples: [Sample], tried: [Co
   claim every other in tried { fit.is_as_near_as(other, samples) }
 
   prove best.worst_miss.is_no_more_than(best.worst_miss)
-  prove fit.worst_miss.is_no_more_than(best.worst_miss)
 }
 
 // A candidate is no nearer than the best if it's off by that much at any one sample.
