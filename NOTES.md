@@ -2,13 +2,7 @@
 
 ## Open questions about the spec
 
-The ticket for `--quiet` leaves these open. Each has the answer that the program takes.
-
-- **Should `--quiet` hide a change of handedness too?** No. The ticket leaves out the account, but
-  SPEC.md and rule 4 say that a change is always reported, and the ticket doesn't lift that. So a quiet
-  run that changes the handedness still writes one line, `Handedness CHANGES.`, to standard error.
-- **Should `--quiet` still say when numbers are rounded?** No. Rule 6 is about what the account says,
-  and the ticket leaves the account out.
+None.
 
 ## Rules that must always hold
 
@@ -49,6 +43,8 @@ The ticket for `--quiet` leaves these open. Each has the answer that the program
 - A group can't name a column whose name is empty or has a comma. A group's names are split at every
   comma, and its quotes and spaces are part of the names.
 - A length unit in only one code is refused, even if only quaternions are named.
+- `--quiet` still tells of a change of handedness, and says nothing of rounding.
+- The limits that README.md lists are accepted.
 
 ### Codes and numbers
 
