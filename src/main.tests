@@ -35,6 +35,24 @@ test "explain puts a code into words" with scenarios {
   })
 }
 
+test "explain gives a left-handed code's turns by the left-hand rule" with scenarios {
+  with_tool(() => {
+    expect run_command("explain fru:cm:zyx:deg") == printed("""
+      FRU:cm:zyx:deg is left-handed.
+        +x points forward
+        +y points right
+        +z points up
+      Lengths are in centimeters.
+      Angles are in degrees, follow the left-hand rule, and are written in the order x, y, z.
+      The object turns about its own axes, which move with it:
+        1. about z (yaw: a positive angle turns right)
+        2. about y (pitch: a positive angle looks down)
+        3. about x (roll: a positive angle leans left)
+      That's the same as turning about the fixed axes x, y and then z.
+      """)
+  })
+}
+
 test "a bad code is refused, with the reason" with scenarios {
   with_tool(() => {
     expect run_command("explain RUD:m:yxz:deg")
@@ -114,6 +132,33 @@ test "convert accounts for each swap and sign of a rotation" with scenarios {
 
       Position 1, 2, 3 becomes -3, 1, 2
       Rotation 10, 20, 30 becomes 30, -10, -20
+      """)
+  })
+}
+
+test "convert accounts for a change of both units, and rounds as it says" with scenarios {
+  with_tool(() => {
+    result = run_command("convert RUB:m:yxz:deg FRD:ft:zyx:rad -p 0.3048,1,-2 -r 90,-180,0")
+    expect result == printed("""
+      From RUB:m:yxz:deg (right-handed) to FRD:ft:zyx:rad (right-handed)
+      Handedness stays the same.
+
+      Positions
+        new x = -old z   swapped,   sign flipped  (forward is the opposite of back)
+        new y =  old x   swapped,   sign kept     (both point right)
+        new z = -old y   swapped,   sign flipped  (down is the opposite of up)
+        Lengths go from meters to feet, so each is divided by 0.3048.
+        A result whose digits never end is rounded to 15 significant digits.
+
+      Rotations (the angles about x, y and z)
+        new x = -old z   swapped,   sign flipped  (the axis is reversed)
+        new y =  old x   swapped,   sign kept     (the axis points the same way)
+        new z = -old y   swapped,   sign flipped  (the axis is reversed)
+        On the new axes, the order yxz is zyx, which is the order that's wanted.
+        Angles go from degrees to radians, and are rounded to 15 significant digits, or to 12 places if that's finer.
+
+      Position 0.3048, 1, -2 becomes 6.56167979002625, 1, -3.28083989501312
+      Rotation 90, -180, 0 becomes 0, 1.5707963267949, 3.14159265358979
       """)
   })
 }
@@ -205,6 +250,14 @@ test "lines that end with CR alone are refused, and not run together" with scena
     expect run_command(command, input: lines)
       == refused("line 1: a line has to end with LF or CR LF, and not with CR alone")
     expect run_command(command, input: "1 2 3 1 2 3\r\r\n1 2 3 1 2 3\r").exit_code == 0
+  })
+}
+
+test "a file's last row may end with CR" with scenarios {
+  with_tool(() => {
+    result = run_command("convert RUB FLU --file -", input: "1 2 3\r\n4,5,6\r")
+    expect result.exit_code == 0 and result.stdout == "-3 -1 2\n-6,-4,5\n"
+    expect result.stderr.contains("Handedness stays the same.")
   })
 }
 
@@ -302,6 +355,37 @@ test "match lists every convention that fits, with the closest first" with scena
       """)
     listing = run_command("match -", input: "0 0 0 0 0 0").stdout
     expect listing.lines().count(line => line.starts_with("  RUB")) == 48 * 21
+  })
+}
+
+test "without --first, match finds both tools' units" with scenarios {
+  with_tool(() => {
+    result = run_command("match -", input: "1 0 2  -200 -100 0.5\n0 0.004 0  0 0 -0.4\n")
+    expect result == printed("""
+      2 conventions fit 2 samples to within 0.02, in the first tool's unit:
+        first  second  second's x y z  handedness  worst miss
+        RUB:m  FLD:cm  -z -x -y        CHANGES     0.005
+        RUB:m  FLU:cm  -z -x +y        same        0.008
+      To tell them apart, add a sample whose three coordinates are large, and differ in size.
+      The first tool is taken to be RUB. If it isn't, give its code with --first.
+      That changes the codes, but not the swaps or whether the handedness changes.
+      """)
+  })
+}
+
+test "the nearest candidate's miss is in the first tool's unit" with scenarios {
+  with_tool(() => {
+    result = run_command("match - --first FLU:ft -t 0.01", input: "1 2 3  -24 36.4 12\n")
+    expect result == CommandResult {
+      exit_code: 1,
+      stdout: """
+        No convention fits 1 sample to within 0.01, in the first tool's unit. The nearest is:
+          first   second  second's x y z  handedness  worst miss
+          FLU:ft  RUF:in  -y +z +x        CHANGES     0.0334
+        Check that the two tools share an origin, or raise --tolerance.
+
+        """,
+    }
   })
 }
 
@@ -576,6 +660,13 @@ test "a log that's refused gives no output" with scenarios {
   })
 }
 
+test "a log's last row may not end with CR" with scenarios {
+  with_tool(() => {
+    expect run_command("log RUB FLU - position=x,y,z", input: "x,y,z\r\n4,5,6\r")
+      == refused("line 2: a line has to end with LF or CR LF, and not with CR alone")
+  })
+}
+
 test "a quiet log has no account, wherever the option comes" with scenarios {
   var arguments: List<Text> = [
     "RUB:m", "FLU:cm", "take.csv", "position=px,py,pz", "quaternion=qx,qy,qz,qw",
@@ -601,6 +692,14 @@ test "a quiet log still says that the handedness changes" with scenarios {
   with_tool(() => {
     expect run_command("log -q RUB RUF - position=x,y,z", input: "x,y,z\n1,2,3\n")
       == CommandResult { stdout: "x,y,z\n1,2,-3\n", stderr: "Handedness CHANGES.\n" }
+  })
+}
+
+test "a quiet log may be named --quiet" with scenarios {
+  with_tool(() => {
+    write_file("--quiet", "t,x,y,z\n0.10,1,2,3\n")
+    expect run_command("log -q RUB RUF -- --quiet position=x,y,z")
+      == CommandResult { stdout: "t,x,y,z\n0.10,1,2,-3\n", stderr: "Handedness CHANGES.\n" }
   })
 }
 
@@ -679,8 +778,11 @@ test "--quiet can't be repeated" with scenarios {
   with_tool(() => {
     expect run_command("{command} {each("--quiet --quiet", "-q --quiet", "-qq")}", input: "x,y,z\n")
       == refused("--quiet was given twice (see --help)")
-    expect run_command("convert -q RUB FLU -qp 1,2,3")
-      == refused("--quiet was given twice (see --help)")
+    for first in ["-q", "--quiet"] {
+      expect run_command("convert {first} RUB FLU -qp 1,2,3")
+        == refused("--quiet was given twice (see --help)")
+    }
+
     expect run_command("{command} --quiet=yes")
       == refused("--quiet doesn't take a value (see --help)")
   })
