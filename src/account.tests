@@ -2,7 +2,7 @@
 import system
 import ./arrows { facing }
 import ./axes { Direction }
-import ./convention { AngleUnit, Angles, Convention, LengthUnit, Order }
+import ./convention { AngleStyle, AngleUnit, Convention, LengthUnit, Order }
 import ./groups { Group }
 import ./number { Number }
 import ./swaps { Triple }
@@ -105,7 +105,7 @@ fn expect_worked_out(lines: [Text], answer: Triple, swapped: Triple, change: Rot
   order = Order.from_name(word_after(lines[3], "{change.from.order.name} is") else "")
     else panic("an order follows")
   for side in Direction.all {
-    by_hand = facing(axes, Angles { order, unit: change.from.unit }, swapped, side)
+    by_hand = facing(axes, AngleStyle { order, unit: change.from.unit }, swapped, side)
     printed = facing(axes, to, answer, side)
     for part in 0..3 { expect (by_hand[part] - printed[part]).abs() < limit }
   }
@@ -118,8 +118,8 @@ fn expect_worked_out(lines: [Text], answer: Triple, swapped: Triple, change: Rot
 fn expect_rotation_follows(change: RotationChange, angles: Triple) {
   (from, to) = (change.from, change.to)
   conversion = Conversion.new(
-    Convention { axes: change.from_axes, length: :meters, angles: from },
-    Convention { axes: change.to_axes, length: :feet, angles: to },
+    Convention { axes: change.from_axes, length: :meters, angle_style: from },
+    Convention { axes: change.to_axes, length: :feet, angle_style: to },
   )
   lines = section(of_conversion(conversion), "Rotations")
   (swapped, answer) = (follow_swaps(lines, angles), conversion.rotation(angles))
@@ -155,14 +155,14 @@ fn expect_rotation_follows(change: RotationChange, angles: Triple) {
 // Trying every new order and unit reaches each kind of account, whatever is generated.
 test "following the account by hand gives the program's rotation" (
   from_axes: Axes,
-  from: Angles,
+  from: AngleStyle,
   to_axes: Axes,
   values: [i32; 3],
   is_long: Bool,
 ) {
   for order in Order.all {
     for unit in AngleUnit.all {
-      change = RotationChange { from_axes, from, to_axes, to: Angles { order, unit } }
+      change = RotationChange { from_axes, from, to_axes, to: AngleStyle { order, unit } }
       angles = decimals(values, is_long)
       expect_rotation_follows(change, angles)
       if not change.needs_reordering() {
@@ -176,8 +176,8 @@ test "the words beside each formula are true" (change: RotationChange) {
   (from, to) = (change.from_axes, change.to_axes)
   account = of_conversion(
     Conversion.new(
-      Convention { axes: from, length: :meters, angles: change.from },
-      Convention { axes: to, length: :meters, angles: change.to },
+      Convention { axes: from, length: :meters, angle_style: change.from },
+      Convention { axes: to, length: :meters, angle_style: change.to },
     )
   )
   is_mirrored = account[1] == "Handedness CHANGES."
@@ -206,8 +206,8 @@ test "the words beside each formula are true" (change: RotationChange) {
 
 fn whole_conversion(change: RotationChange) -> Conversion {
   Conversion.new(
-    Convention { axes: change.from_axes, length: :meters, angles: change.from },
-    Convention { axes: change.to_axes, length: :feet, angles: change.to },
+    Convention { axes: change.from_axes, length: :meters, angle_style: change.from },
+    Convention { axes: change.to_axes, length: :feet, angle_style: change.to },
   )
 }
 

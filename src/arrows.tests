@@ -1,6 +1,6 @@
 // A model of rotations, for tests. It turns real arrows, and knows nothing of swaps.
 import ./axes { Axes, Direction }
-import ./convention { Angles }
+import ./convention { AngleStyle }
 import ./swaps { Triple }
 
 // The parts point right, up and back.
@@ -21,7 +21,7 @@ fn blend(a: Arrow, of_a: F64, b: Arrow, of_b: F64) -> Arrow {
 
 // Where the object's own `side` points after the rotation. In either hand, a positive turn about x
 // takes y toward z, one about y takes z toward x, and one about z takes x toward y.
-pub fn facing(axes: Axes, style: Angles, angles: Triple, side: Direction) -> Arrow {
+pub fn facing(axes: Axes, style: AngleStyle, angles: Triple, side: Direction) -> Arrow {
   var own = [arrow(axes.x), arrow(axes.y), arrow(axes.z)]
   for letter in style.order.name.bytes {
     about = Int(letter - 'x')

@@ -40,11 +40,12 @@ pub fn Order.starting(first: Axis, second: Axis) -> Order {
     else panic("every order is listed")
 }
 
-pub data Angles { order: Order, unit: AngleUnit }
+// How a code writes a rotation as three angles.
+pub data AngleStyle { order: Order, unit: AngleUnit }
 
 // A code may stop after its axes or its length unit, since positions say nothing of the rest.
-pub data Convention { axes: Axes, length: LengthUnit? = none, angles: Angles? = none }
-  where angles is none or length is not none
+pub data Convention { axes: Axes, length: LengthUnit? = none, angle_style: AngleStyle? = none }
+  where angle_style is none or length is not none
 
 pub type CodeError =
   | wrong_shape
@@ -85,12 +86,12 @@ pub fn Convention.parse(code: Str) -> Convention {
   order = Order.from_name(parts[2]) else fail CodeError.bad_order
   unit =
     AngleUnit.all.first_where(known => known.symbol == parts[3]) else fail CodeError.bad_angle_unit
-  Convention { axes, length, angles: Angles { order, unit } }
+  Convention { axes, length, angle_style: AngleStyle { order, unit } }
 }
 
 pub fn Convention.code(self) -> Text {
   var code = @axes.code()
   if @length is some(length) { code.add(":{length.symbol}") }
-  if @angles is some(angles) { code.add(":{angles.order.name}:{angles.unit.symbol}") }
+  if @angle_style is some(style) { code.add(":{style.order.name}:{style.unit.symbol}") }
   code
 }

@@ -2,7 +2,7 @@ test "the spec's code is read" {
   expect Convention.parse("RUB:m:yxz:deg") == Convention {
     axes: Axes { x: :right, y: :up, z: :back },
     length: :meters,
-    angles: Angles { order: :yxz, unit: :degrees },
+    angle_style: AngleStyle { order: :yxz, unit: :degrees },
   }
 }
 

@@ -52,8 +52,8 @@ pub fn RotationError.message(self) -> Text {
 
 // Both codes turn about the same lines, in the same sequence.
 pub spec fn Conversion.keeps_sequence(self) -> Bool {
-  @from.angles is some(from)
-    and @to.angles is some(to)
+  @from.angle_style is some(from)
+    and @to.angle_style is some(to)
     and @from.axes.direction(from.order.first).line == @to.axes.direction(to.order.first).line
     and @from.axes.direction(from.order.second).line == @to.axes.direction(to.order.second).line
     and @from.axes.direction(from.order.third).line == @to.axes.direction(to.order.third).line
@@ -63,18 +63,20 @@ pub spec fn Conversion.keeps_sequence(self) -> Bool {
 // apart from any change of unit.
 pub spec fn Conversion.is_same_turn(self, before: Triple, after: Triple) -> Bool {
   (from, to) = (@from.axes, @to.axes)
-  @from.angles is some(old_style) and @to.angles is some(new_style) and any swapped: Triple {
-    are_same_angles(after, swapped, old_style.unit, new_style.unit) and every toward: Direction {
-      reach_numerator(to, swapped, toward) * determinant(to)
-          == reach_numerator(from, before, toward) * determinant(from)
-        and reach_denominator(to, swapped, toward) == reach_denominator(from, before, toward)
+  @from.angle_style is some(old_style)
+    and @to.angle_style is some(new_style)
+    and any swapped: Triple {
+      are_same_angles(after, swapped, old_style.unit, new_style.unit) and every toward: Direction {
+        reach_numerator(to, swapped, toward) * determinant(to)
+            == reach_numerator(from, before, toward) * determinant(from)
+          and reach_denominator(to, swapped, toward) == reach_denominator(from, before, toward)
+      }
     }
-  }
 }
 
 pub spec fn Conversion.can_turn(self, angles: Triple) -> Bool {
-  @from.angles is some(from)
-    and @to.angles is some(to)
+  @from.angle_style is some(from)
+    and @to.angle_style is some(to)
     and ((@keeps_sequence() and from.unit == to.unit) or not has_huge_angle(angles))
 }
 
@@ -82,7 +84,7 @@ pub fn Conversion.rotation(self, angles: Triple) -> Triple {
   claim succeeds == @can_turn(angles)
   claim if @keeps_sequence() and succeeds { @is_same_turn(angles, result) }
   claim if not @keeps_sequence() and succeeds {
-    @to.angles is some(style) and are_in_range(result, style)
+    @to.angle_style is some(style) and are_in_range(result, style)
   }
 
   change = RotationChange.between(@from, @to) else fail RotationError.no_angles_in_code

@@ -1,6 +1,6 @@
 // Puts a code into plain words.
 import ./axes { Axes, Axis, Direction, Hand }
-import ./convention { Angles, Convention }
+import ./convention { AngleStyle, Convention }
 
 // What a positive angle about an axis that points this way does to a head that faces forward.
 table positive_turn(hand: Hand, axis: Direction) -> Str {
@@ -18,10 +18,10 @@ table positive_turn(hand: Hand, axis: Direction) -> Str {
   :left  | :forward => "roll: a positive angle leans left"
 }
 
-fn rotation_lines(axes: Axes, angles: Angles) -> List<Text> {
-  order = angles.order
+fn rotation_lines(axes: Axes, style: AngleStyle) -> List<Text> {
+  order = style.order
   var lines: List<Text> = [
-    "Angles are in {angles.unit.name}, follow the {axes.hand().name}-hand rule, and are written in the order x, y, z.",
+    "Angles are in {style.unit.name}, follow the {axes.hand().name}-hand rule, and are written in the order x, y, z.",
     "The object turns about its own axes, which move with it:",
   ]
   for step, axis in [order.first, order.second, order.third] {
@@ -44,6 +44,6 @@ pub fn explanation(convention: Convention) -> List<Text> {
   }
 
   if convention.length is some(unit) { lines.push("Lengths are in {unit.name}.") }
-  if convention.angles is some(angles) { lines.append(rotation_lines(axes, angles)) }
+  if convention.angle_style is some(style) { lines.append(rotation_lines(axes, style)) }
   lines
 }

@@ -4,10 +4,10 @@ import ./number { Number }
 import ./swaps { Triple }
 
 // What a small positive angle about one axis does to a head, by the model that turns arrows.
-fn seen(axes: Axes, angles: Angles, about: Axis) -> Str {
+fn seen(axes: Axes, style: AngleStyle, about: Axis) -> Str {
   turn = Triple.by_axis(axis => Number.of(if axis == about { 1 } else { 0 }, 2))
-  [nose_right, nose_up, _] = facing(axes, angles, turn, :forward)
-  [crown_right, _, _] = facing(axes, angles, turn, :up)
+  [nose_right, nose_up, _] = facing(axes, style, turn, :forward)
+  [crown_right, _, _] = facing(axes, style, turn, :up)
   if nose_up > 0.0 { return "pitch: a positive angle looks up" }
   if nose_up < 0.0 { return "pitch: a positive angle looks down" }
   if nose_right > 0.0 { return "yaw: a positive angle turns right" }
@@ -20,14 +20,14 @@ fn seen(axes: Axes, angles: Angles, about: Axis) -> Str {
 }
 
 test "in every code, each turn is described as the model sees it" {
-  angles = Angles { order: each(Order.all), unit: :radians }
+  style = AngleStyle { order: each(Order.all), unit: :radians }
   for x in Direction.all {
     for y in Direction.all.filter(way => way.line != x.line) {
       for z in Direction.all.filter(way => way.line != x.line and way.line != y.line) {
         axes = Axes { x, y, z }
-        lines = explanation(Convention { axes, length: :meters, angles })
-        for step, axis in [angles.order.first, angles.order.second, angles.order.third] {
-          expect lines.has("  {step + 1}. about {axis.name} ({seen(axes, angles, axis)})")
+        lines = explanation(Convention { axes, length: :meters, angle_style: style })
+        for step, axis in [style.order.first, style.order.second, style.order.third] {
+          expect lines.has("  {step + 1}. about {axis.name} ({seen(axes, style, axis)})")
         }
       }
     }

@@ -1,6 +1,6 @@
 import ./arrows { facing }
 import ./axes { Axes, Direction }
-import ./convention { Angles, Convention }
+import ./convention { AngleStyle, Convention }
 
 test "a group is a kind and its exact names" {
   expect Group.parse("position=a,b,c") == Group { kind: :position, names: ["a", "b", "c"] }
@@ -45,14 +45,14 @@ fn about_xyz(axes: Axes, yaw_pitch_roll: [Number]) -> Triple {
 
 test "a converted attitude faces the same way" (
   from_axes: Axes,
-  from: Angles,
+  from: AngleStyle,
   to_axes: Axes,
-  to: Angles,
+  to: AngleStyle,
   angles: [i8; 3],
 ) {
   conversion = Conversion.new(
-    Convention { axes: from_axes, length: :meters, angles: from },
-    Convention { axes: to_axes, length: :meters, angles: to },
+    Convention { axes: from_axes, length: :meters, angle_style: from },
+    Convention { axes: to_axes, length: :meters, angle_style: to },
   )
   before = angles.map(angle => Number.of(angle))
   after = Kind.attitude.convert(conversion, before)

@@ -173,7 +173,7 @@ fn Plan.new(conversion: Conversion, first_line: [u8], groups: [Group]) -> Plan {
   }
 
   if groups.any(group => group.kind.has_angles)
-      and (conversion.from.angles is none or conversion.to.angles is none) {
+      and (conversion.from.angle_style is none or conversion.to.angle_style is none) {
     fail BadLog { message: RotationError.no_angles_in_code.message() }
   }
 

@@ -1,7 +1,7 @@
 // These tests run the real main on a simulated machine.
 import server/scenarios { CommandResult, run_command, write_file }
 import ./axes { Axes }
-import ./convention { Angles, LengthUnit }
+import ./convention { AngleStyle, LengthUnit }
 
 fn with_tool(scene: fn()) { scenarios.run(main, autostart: false, scene) }
 
@@ -807,10 +807,10 @@ test "only convert and log take --quiet, and their help shows it" with scenarios
   })
 }
 
-data WholeCode { axes: Axes, length: LengthUnit, angles: Angles }
+data WholeCode { axes: Axes, length: LengthUnit, style: AngleStyle }
 
 fn WholeCode.code(self) -> Text {
-  Convention { axes: @axes, length: @length, angles: @angles }.code()
+  Convention { axes: @axes, length: @length, angle_style: @style }.code()
 }
 
 test "between any codes, --quiet keeps the results and the change of handedness, and no more" (

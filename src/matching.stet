@@ -44,8 +44,8 @@ fn possible_units(known: LengthUnit?) -> List<Units> {
 // A conversion that agrees with what's known of the first tool. Positions say nothing of angles.
 pub spec fn is_candidate(known: Convention, conversion: Conversion) -> Bool {
   conversion.from.axes == known.axes
-    and conversion.from.angles is none
-    and conversion.to.angles is none
+    and conversion.from.angle_style is none
+    and conversion.to.angle_style is none
     and are_possible(known.length, conversion.from.length, conversion.to.length)
 }
 

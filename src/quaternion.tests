@@ -1,7 +1,7 @@
 import extra/space { Quat }
 import ./arrows { Arrow, facing }
 import ./axes { Direction }
-import ./convention { Angles }
+import ./convention { AngleStyle }
 
 fn number(text: Str) -> Number { Number.parse(text) else panic("that's a number") }
 
@@ -30,7 +30,7 @@ fn facing_of(axes: Axes, rotation: Quaternion, side: Direction) -> Arrow {
   )
   (x, y, z) = Quat { parts: [parts[0], parts[1], parts[2], parts[3]] }.to_euler(:xyz)
   angles = Triple { x: number("{x}"), y: number("{y}"), z: number("{z}") }
-  facing(axes, Angles { order: :xyz, unit: :radians }, angles, side)
+  facing(axes, AngleStyle { order: :xyz, unit: :radians }, angles, side)
 }
 
 test "a converted quaternion faces the same way" (from: Axes, to: Axes, parts: [i8; 4]) {

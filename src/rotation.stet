@@ -2,7 +2,7 @@
 import math { tau }
 import extra/space { EulerOrder, Quat }
 import ./axes { Axes, Axis }
-import ./convention { AngleUnit, Angles, Convention, Order }
+import ./convention { AngleStyle, AngleUnit, Convention, Order }
 import ./number { Number }
 import ./swaps { Swaps, Triple }
 
@@ -64,7 +64,7 @@ fn from_radians(radians: F64, unit: AngleUnit, is_middle: Bool) -> Number {
 
 // Finds the angles that give the same rotation in another order. The formulas only compare the axes
 // with each other, so they hold for either hand.
-fn reorder(angles: Triple, from: Angles, to: Angles) -> Triple {
+fn reorder(angles: Triple, from: AngleStyle, to: AngleStyle) -> Triple {
   rotation = Quat.from_euler(
     library_order(from.order),
     to_radians(angles.at(from.order.first), from.unit),
@@ -85,15 +85,15 @@ fn reorder(angles: Triple, from: Angles, to: Angles) -> Triple {
   })
 }
 
-pub data RotationChange { from_axes: Axes, from: Angles, to_axes: Axes, to: Angles }
+pub data RotationChange { from_axes: Axes, from: AngleStyle, to_axes: Axes, to: AngleStyle }
 
 // Returns none unless both codes say how their angles are written.
 pub fn RotationChange.between(from: Convention, to: Convention) -> RotationChange? {
   RotationChange {
     from_axes: from.axes,
-    from: try from.angles,
+    from: try from.angle_style,
     to_axes: to.axes,
-    to: try to.angles,
+    to: try to.angle_style,
   }
 }
 
@@ -142,7 +142,7 @@ spec fn is_within(angle: Number, right_angles: Int, unit: AngleUnit) -> Bool {
   angle.numerator.magnitude.value() * bottom <= right_angles * top * angle.denominator.value()
 }
 
-pub spec fn are_in_range(angles: Triple, style: Angles) -> Bool {
+pub spec fn are_in_range(angles: Triple, style: AngleStyle) -> Bool {
   is_within(angles.at(style.order.first), 2, style.unit)
     and is_within(angles.at(style.order.second), 1, style.unit)
     and is_within(angles.at(style.order.third), 2, style.unit)
@@ -166,7 +166,7 @@ pub fn RotationChange.apply(self, angles: Triple) -> Triple {
   if not @needs_reordering() and @from.unit == @to.unit { return swapped }
   if not angles.largest_size().is_at_most(largest_angle) { fail AngleTooLarge {} }
   if @needs_reordering() {
-    return reorder(swapped, Angles { order: @swapped_order(), unit: @from.unit }, @to)
+    return reorder(swapped, AngleStyle { order: @swapped_order(), unit: @from.unit }, @to)
   }
 
   scale = full_turn(@to.unit).over(full_turn(@from.unit))

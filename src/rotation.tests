@@ -41,7 +41,7 @@ test "whole turns are taken out exactly, and an angle too large for that is refu
 }
 
 // This checks what's printed, as a tool that reads it into floats would.
-fn expect_within_half_a_turn(angles: Triple, style: Angles) {
+fn expect_within_half_a_turn(angles: Triple, style: AngleStyle) {
   half = if style.unit == :degrees { 180.0 } else { tau / 2.0 }
   for axis in Axis.all {
     angle = angles.at(axis).text().to_float() else panic("that's a number")
@@ -96,7 +96,7 @@ test "it faces the same way at gimbal lock, and near it" (
   y: NearRightAngle,
   z: NearRightAngle,
 ) {
-  in_degrees = RotationChange { ..change, from: Angles { ..change.from, unit: :degrees } }
+  in_degrees = RotationChange { ..change, from: AngleStyle { ..change.from, unit: :degrees } }
   expect_same_facing(in_degrees, Triple { x: x.degrees(), y: y.degrees(), z: z.degrees() })
 }
 
@@ -115,7 +115,7 @@ test "it faces the same way when the new order is the one that locks" (
     }
   })
 
-  there = RotationChange { ..change, from: Angles { order, unit: :degrees } }
+  there = RotationChange { ..change, from: AngleStyle { order, unit: :degrees } }
   back = RotationChange {
     from_axes: there.to_axes,
     from: there.to,
@@ -153,7 +153,7 @@ test "it faces the same way, however many whole turns its angles have" (
 
   for order in Order.all {
     for unit in AngleUnit.all {
-      to = Angles { order, unit }
+      to = AngleStyle { order, unit }
       after =
         RotationChange { ..change, to }.apply(large).map(angle => without_whole_turns(angle, unit))
       for side in Direction.all {
