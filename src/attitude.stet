@@ -1,9 +1,9 @@
 // A rotation whose angles are named by their lines, and not by the axes that lie on them.
-import ./axes { Axes, Line }
+import ./axes { Axes, DirectionLine }
 import ./number { Number }
 import ./swaps { Triple }
 
-pub table Turn | line: Line {
+pub table Turn | line: DirectionLine {
   yaw          | :vertical
   pitch        | :sideways
   roll         | :depth

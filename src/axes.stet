@@ -3,20 +3,20 @@
 pub type Axis = x | y | z
 
 // The three lines through the origin that a direction can lie on.
-pub table Line | title: Str {
-  sideways     | "right-left"
-  vertical     | "up-down"
-  depth        | "forward-back"
+pub table DirectionLine | title: Str {
+  sideways              | "right-left"
+  vertical              | "up-down"
+  depth                 | "forward-back"
 }
 
 // Right, up and back count as positive. Only the signs' products ever show.
-pub table Direction | letter: u8 | line: Line | sign: Int {
-  right             | 'R'        | :sideways  | 1
-  left              | 'L'        | :sideways  | -1
-  up                | 'U'        | :vertical  | 1
-  down              | 'D'        | :vertical  | -1
-  back              | 'B'        | :depth     | 1
-  forward           | 'F'        | :depth     | -1
+pub table Direction | letter: u8 | line: DirectionLine | sign: Int {
+  right             | 'R'        | :sideways           | 1
+  left              | 'L'        | :sideways           | -1
+  up                | 'U'        | :vertical           | 1
+  down              | 'D'        | :vertical           | -1
+  back              | 'B'        | :depth              | 1
+  forward           | 'F'        | :depth              | -1
 }
 
 pub table Hand | title: Str {
@@ -27,7 +27,10 @@ pub table Hand | title: Str {
 pub data Axes { x: Direction, y: Direction, z: Direction }
   where x.line != y.line and y.line != z.line and x.line != z.line
 
-pub type AxesError = not_three_letters | unknown_letter(Axis) | line_used_twice(Axis, Axis, Line)
+pub type AxesError =
+  | not_three_letters
+  | unknown_letter(Axis)
+  | line_used_twice(Axis, Axis, DirectionLine)
 
 pub fn AxesError.message(self) -> Text {
   match self {
@@ -85,7 +88,7 @@ pub fn Axes.direction(self, axis: Axis) -> Direction {
   }
 }
 
-pub fn Axes.axis_on(self, line: Line) -> Axis {
+pub fn Axes.axis_on(self, line: DirectionLine) -> Axis {
   if @x.line == line { :x } else if @y.line == line { :y } else { :z }
 }
 

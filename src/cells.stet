@@ -15,13 +15,13 @@ pub fn CellError.message(self) -> Text {
 pub type Separator = u8 where it == ',' or it == '\t'
 
 // The ending is LF, CR LF, or for the last line perhaps nothing.
-pub data Line { text: [u8], ending: [u8] }
+pub data TextLine { text: [u8], ending: [u8] }
 
 pub spec fn is_ending(bytes: [u8]) -> Bool {
   bytes == "\n".bytes or bytes == "\r\n".bytes or bytes.size == 0
 }
 
-pub fn Line.of(bytes: [u8]) -> Line {
+pub fn TextLine.of(bytes: [u8]) -> TextLine {
   claim if succeeds {
     result.text + result.ending == bytes
       and is_ending(result.ending)
@@ -31,7 +31,7 @@ pub fn Line.of(bytes: [u8]) -> Line {
 
   end = bytes.size - if bytes.ends_with("\r\n") { 2 } else { Int(bytes.ends_with("\n")) }
   if bytes[..end].has('\r') { fail CellError.lone_return }
-  Line { text: bytes[..end], ending: bytes[end..] }
+  TextLine { text: bytes[..end], ending: bytes[end..] }
 }
 
 spec fn begins_with_quote(cell: [u8]) -> Bool {

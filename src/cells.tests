@@ -32,9 +32,9 @@ test "a cell's value has no quotes, and no spaces from outside them" {
 test "a line ends with LF, CR LF or nothing, and has no other CR" {
   (text, ending) = (each("", "a,b"), each("\n", "\r\n", ""))
   whole = "{text}{ending}"
-  line = Line.of(whole)
+  line = TextLine.of(whole)
   expect line.text == text.bytes and line.ending == ending.bytes
-  expect Line.of(each("a\r", "a\rb\n", "a\r\r\n", "\"a\rb\"\r\n")) fails :lone_return
+  expect TextLine.of(each("a\r", "a\rb\n", "a\r\r\n", "\"a\rb\"\r\n")) fails :lone_return
 }
 
 type Symbol = quote | comma | tab | space | letter | not_utf8

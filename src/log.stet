@@ -1,6 +1,6 @@
 // Converts the named columns of a tracking log, and copies the rest.
 import ./axes { Axes }
-import ./cells { CellError, Line, Separator, are_cells, is_one_cell }
+import ./cells { CellError, TextLine, Separator, are_cells, is_one_cell }
 import ./conversion { Conversion, RotationError }
 import ./groups { Group, quaternion_of }
 import ./header { Header, HeaderError, Located }
@@ -121,7 +121,7 @@ fn Plan.convert_row(self, row: [[u8]], edit tallies: [Tally]) -> List<List<u8>> 
 
 // An empty line is copied. A row keeps its ending, and read again, it has the cells that it should.
 spec fn Plan.keeps_line(self, before: [u8], after: [u8]) -> Bool {
-  Line.of(before) returns line
+  TextLine.of(before) returns line
     and if line.text.size == 0 {
       after == before
     } else {
@@ -138,7 +138,7 @@ spec fn Plan.keeps_line(self, before: [u8], after: [u8]) -> Bool {
 fn Plan.convert_line(self, bytes: [u8], edit tallies: [Tally]) -> List<u8> {
   claim if succeeds { @keeps_line(bytes, result) }
 
-  line = Line.of(bytes)
+  line = TextLine.of(bytes)
   if line.text.is_empty() { return bytes }
 
   old_row = cells.split(line.text, @header.separator)
@@ -160,7 +160,7 @@ fn bad_line(at: Size, message: Str) -> BadLog { BadLog { message: "line {at + 1}
 
 // The plan has this header, and its columns are those that these groups name.
 spec fn Plan.is_for(self, first_line: [u8], groups: [Group]) -> Bool {
-  Line.of(first_line) returns line
+  TextLine.of(first_line) returns line
     and Header.parse(line.text) returns header
     and @header == header
     and @groups.size == groups.size
@@ -178,7 +178,7 @@ fn Plan.new(conversion: Conversion, first_line: [u8], groups: [Group]) -> Plan {
   }
 
   {
-    header = Header.parse(Line.of(first_line).text)
+    header = Header.parse(TextLine.of(first_line).text)
     Plan { conversion, header, groups: header.locate(groups) }
   } catch error {
     fail match error {
