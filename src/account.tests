@@ -5,7 +5,7 @@ import ./axes { Direction }
 import ./convention { AngleStyle, AngleUnit, Convention, LengthUnit, Order }
 import ./groups { Group }
 import ./number { Number }
-import ./swaps { Triple }
+import ./triple { Triple }
 
 const pi = Number.parse("3.14159265358979323846264338327950288") else panic("that's a number")
 

@@ -1,7 +1,7 @@
 // A model of rotations, for tests. It turns real arrows, and knows nothing of swaps.
 import ./axes { Axes, Direction }
 import ./convention { AngleStyle }
-import ./swaps { Triple }
+import ./triple { Triple }
 
 // The parts point right, up and back.
 pub type Arrow = [F64; 3]

@@ -1,7 +1,7 @@
 // A rotation whose angles are named by their lines, and not by the axes that lie on them.
 import ./axes { Axes, DirectionLine }
 import ./number { Number }
-import ./swaps { Triple }
+import ./triple { Triple }
 
 pub table Turn | line: DirectionLine {
   yaw          | :vertical

@@ -4,10 +4,8 @@ import ./convention { Convention, LengthUnit }
 import ./number { Number }
 import ./rotation { RotationChange, are_in_range, are_same_angles, has_huge_angle }
 import ./rows { Pose }
-import ./swaps {
-  Swaps, Triple, reach_denominator, reach_numerator, swaps_never_move_a_point,
-  swaps_never_reverse_a_turn,
-}
+import ./swaps { Swaps, swaps_never_move_a_point, swaps_never_reverse_a_turn }
+import ./triple { Triple, reach_along_axis, reach_denominator, reach_numerator }
 
 pub data Conversion { from: Convention, to: Convention }
   where (from.length is none) == (to.length is none)
@@ -209,9 +207,4 @@ pub proof fn converting_back_loses_nothing(conversion: Conversion, position: Tri
   reach_is_scaled(conversion.reversed(), there, toward)
   reach_along_axis(axes, position, axis)
   reach_along_axis(axes, back, axis)
-}
-
-pub proof fn reach_along_axis(axes: Axes, values: Triple, axis: Axis) {
-  claim reach_numerator(axes, values, axes.direction(axis)) == values.at(axis).numerator.value()
-  claim reach_denominator(axes, values, axes.direction(axis)) == values.at(axis).denominator.value()
 }

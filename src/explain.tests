@@ -1,7 +1,7 @@
 import ./arrows { facing }
 import ./convention { Order }
 import ./number { Number }
-import ./swaps { Triple }
+import ./triple { Triple }
 
 // What a small positive angle about one axis does to a head, by the model that turns arrows.
 fn seen(axes: Axes, style: AngleStyle, about: Axis) -> Str {

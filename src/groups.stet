@@ -3,7 +3,7 @@ import ./attitude { Attitude }
 import ./conversion { Conversion }
 import ./number { Number }
 import ./quaternion { Quaternion }
-import ./swaps { Triple }
+import ./triple { Triple }
 
 pub table Kind | size: Size | parts: Str       | has_angles: Bool {
   position     | 3          | "X,Y,Z"          | false

@@ -14,7 +14,7 @@ import ./match_report
 import ./matching { Sample }
 import ./number { Number }
 import ./rows { RowError }
-import ./swaps { Triple }
+import ./triple { Triple }
 
 // Explains and converts axis conventions. A code such as RUB:m:yxz:deg says that x, y and z point
 // right, up and back, and then gives the length unit, the rotation order and the angle unit.

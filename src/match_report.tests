@@ -1,6 +1,6 @@
 import ./axes { Direction }
 import ./convention { LengthUnit }
-import ./swaps { Triple }
+import ./triple { Triple }
 
 // The words of each row: two codes, three swaps, the handedness and the worst miss.
 fn rows(report: Report) -> List<List<Text>> {

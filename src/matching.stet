@@ -1,10 +1,10 @@
 // Finds the conventions that could relate two tools' positions.
 import ./axes { Axes, Axis, Direction }
 import ./convention { Convention, LengthUnit }
-import ./conversion { Conversion, position_stays_put, reach_along_axis, unit_size }
+import ./conversion { Conversion, position_stays_put, unit_size }
 import ./number { Number }
 import ./scales { Scales, brings_near }
-import ./swaps { Triple, reach_denominator, reach_numerator }
+import ./triple { Triple, reach_along_axis, reach_denominator, reach_numerator }
 
 part proofs/matching
 

@@ -1,7 +1,8 @@
 // Takes a quaternion from one set of axes to another.
 import ./axes { Axes, Direction, determinant, overlap }
 import ./number { Number, spells }
-import ./swaps { Source, Swaps, Triple }
+import ./swaps { Source, Swaps }
+import ./triple { Triple }
 
 part proofs/quaternion
 

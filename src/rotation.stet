@@ -4,7 +4,8 @@ import extra/space { EulerOrder, Quat }
 import ./axes { Axes, Axis }
 import ./convention { AngleStyle, AngleUnit, Convention, Order }
 import ./number { Number }
-import ./swaps { Swaps, Triple }
+import ./swaps { Swaps }
+import ./triple { Triple }
 
 const precise_tau = Number.parse("6.28318530717958647692528676655900576839433879875021164194989")
   else panic("that's a number")

@@ -1,6 +1,6 @@
 // Reads numbers that are written in a row.
 import ./number { Number, is_decimal, spells }
-import ./swaps { Triple, are_printed }
+import ./triple { Triple, are_printed }
 
 pub type RowError =
   | not_a_number(Text)

@@ -1,45 +1,7 @@
 // The swaps and sign changes that take three numbers from one set of axes to another.
-import ./axes { Axes, Axis, Direction, determinant, overlap }
-import ./number { Number, a_decimal_is_never_rounded, is_printed, spells }
-
-// A position, or the angles about the three axes.
-pub data Triple { x: Number, y: Number, z: Number }
-
-pub fn Triple.by_axis(f: fn(Axis) -> Number) -> Triple { Triple { x: f(:x), y: f(:y), z: f(:z) } }
-
-pub fn Triple.at(self, axis: Axis) -> read Number {
-  match axis {
-    :x => @x
-    :y => @y
-    :z => @z
-  }
-}
-
-pub fn Triple.map(self, f: fn(Number) -> Number) -> Triple {
-  Triple { x: f(@x), y: f(@y), z: f(@z) }
-}
-
-pub fn Triple.list(self) -> List<Number> { [@x, @y, @z] }
-
-// The size of the number that's furthest from zero.
-pub fn Triple.largest_size(self) -> Number { @x.abs().max(@y.abs()).max(@z.abs()) }
-
-pub spec fn are_printed(words: [Text], triple: Triple) -> Bool {
-  words.size == 3
-    and is_printed(words[0], triple.x)
-    and is_printed(words[1], triple.y)
-    and is_printed(words[2], triple.z)
-}
-
-pub fn Triple.texts(self) -> List<Text> {
-  claim are_printed(result, self)
-
-  [@x.text(), @y.text(), @z.text()]
-}
-
-pub Triple is Shown {
-  fn text(self) -> Text { @texts().join(", ") }
-}
+import ./axes { Axes, Axis, Direction, determinant }
+import ./number { Number, a_decimal_is_never_rounded, spells }
+import ./triple { Triple, are_printed, reach_denominator, reach_numerator }
 
 // The old axis that a new number comes from, and whether its sign changes.
 pub data Source { axis: Axis, is_flipped: Bool }
@@ -79,20 +41,6 @@ pub fn Swaps.source(self, axis: Axis) -> Source {
 
 pub fn Swaps.apply(self, values: Triple) -> Triple {
   Triple { x: @x.pick(values), y: @y.pick(values), z: @z.pick(values) }
-}
-
-// How far the triple reaches in a direction, as the numerator and denominator of a fraction. Just
-// one of the axes overlaps the direction, so each sum has one term that isn't zero.
-pub spec fn reach_numerator(axes: Axes, values: Triple, toward: Direction) -> Int {
-  overlap(axes.x, toward) * values.x.numerator.value()
-    + overlap(axes.y, toward) * values.y.numerator.value()
-    + overlap(axes.z, toward) * values.z.numerator.value()
-}
-
-pub spec fn reach_denominator(axes: Axes, values: Triple, toward: Direction) -> Int {
-  (if overlap(axes.x, toward) != 0 { values.x.denominator.value() } else { 0 })
-    + (if overlap(axes.y, toward) != 0 { values.y.denominator.value() } else { 0 })
-    + (if overlap(axes.z, toward) != 0 { values.z.denominator.value() } else { 0 })
 }
 
 // A point is exactly as far to the right, as far up and so on as it was before.
