@@ -2,8 +2,8 @@
 import ./axes { Axes, Axis, Direction, determinant }
 import ./convention { Convention, LengthUnit }
 import ./number { Number }
+import ./pose { Pose }
 import ./rotation { RotationChange, are_in_range, are_same_angles, has_huge_angle }
-import ./rows { Pose }
 import ./swaps { Swaps, swaps_never_move_a_point, swaps_never_reverse_a_turn }
 import ./triple { Triple, reach_along_axis, reach_denominator, reach_numerator }
 

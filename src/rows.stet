@@ -1,6 +1,7 @@
 // Reads numbers that are written in a row.
 import ./number { Number, is_decimal, spells }
-import ./triple { Triple, are_printed }
+import ./pose { Pose }
+import ./triple { Triple }
 
 pub type RowError =
   | not_a_number(Text)
@@ -73,8 +74,6 @@ spec fn has_six_words(row: Str) -> Bool {
   words_of(row).size == 6 and not may_have_commas_in_numbers(row)
 }
 
-pub data Pose { position: Triple, rotation: Triple? }
-
 pub fn parse_pose(row: Str) -> Pose {
   claim succeeds == (has_only_decimals(row) and (words_of(row).size == 3 or has_six_words(row)))
   claim if succeeds { holds_triple(row, 0, result.position) }
@@ -96,25 +95,6 @@ pub fn parse_pose(row: Str) -> Pose {
     }
     else => fail RowError.wrong_count("3 or 6", numbers.size)
   }
-}
-
-// Writes the pose with commas or with spaces, whichever `model` has.
-pub fn Pose.row_like(self, model: Str) -> Text {
-  spec gap = if model.has(',') { "," } else { " " }
-  claim if @rotation is some(angles) {
-    any words: List<Text> {
-      words.size == 6
-        and are_printed(words[..3], @position)
-        and are_printed(words[3..], angles)
-        and result == words.join(gap)
-    }
-  } else {
-    any words: List<Text> { are_printed(words, @position) and result == words.join(gap) }
-  }
-
-  var words = @position.texts()
-  if @rotation is some(angles) { words.append(angles.texts()) }
-  words.join(if model.has(',') { "," } else { " " })
 }
 
 pub fn parse_two_triples(row: Str) -> (Triple, Triple) {
