@@ -2,37 +2,16 @@
 
 part proofs/cells
 
-pub type CellError = lone_return | unclosed_quote | text_after_quote
+pub type CellError = unclosed_quote | text_after_quote
 
 pub fn CellError.message(self) -> Text {
   match self {
-    :lone_return => "a line has to end with LF or CR LF, and not with CR alone"
     :unclosed_quote => "a quoted cell has to be closed on the same line"
     :text_after_quote => "only spaces may follow a cell's closing quote"
   }
 }
 
 pub type Separator = u8 where it == ',' or it == '\t'
-
-// The ending is LF, CR LF, or for the last line perhaps nothing.
-pub data TextLine { text: [u8], ending: [u8] }
-
-pub spec fn is_ending(bytes: [u8]) -> Bool {
-  bytes == "\n".bytes or bytes == "\r\n".bytes or bytes.size == 0
-}
-
-pub fn TextLine.of(bytes: [u8]) -> TextLine {
-  claim if succeeds {
-    result.text + result.ending == bytes
-      and is_ending(result.ending)
-      and not result.text.has('\r')
-      and (bytes.ends_with("\n") == (result.ending.size > 0))
-  }
-
-  end = bytes.size - if bytes.ends_with("\r\n") { 2 } else { Int(bytes.ends_with("\n")) }
-  if bytes[..end].has('\r') { fail CellError.lone_return }
-  TextLine { text: bytes[..end], ending: bytes[end..] }
-}
 
 spec fn begins_with_quote(cell: [u8]) -> Bool {
   any at in 0..cell.size {

@@ -29,14 +29,6 @@ test "a cell's value has no quotes, and no spaces from outside them" {
   expect value(cell).utf8_lossy() == expected
 }
 
-test "a line ends with LF, CR LF or nothing, and has no other CR" {
-  (text, ending) = (each("", "a,b"), each("\n", "\r\n", ""))
-  whole = "{text}{ending}"
-  line = TextLine.of(whole)
-  expect line.text == text.bytes and line.ending == ending.bytes
-  expect TextLine.of(each("a\r", "a\rb\n", "a\r\r\n", "\"a\rb\"\r\n")) fails :lone_return
-}
-
 type Symbol = quote | comma | tab | space | letter | not_utf8
 
 test "any values that are quoted are read back" (

@@ -1,3 +1,4 @@
+import ./lines { find_row }
 import ./rows
 
 fn between(from: Str, to: Str) -> Conversion {
@@ -29,7 +30,7 @@ test "a damaged row is converted or refused, and never crashes" (at: u8, new_byt
   var line = copy "-1.5, 2e3, .25, 10, -90, 3E-1 # note".bytes
   index = Int(at) % line.size
   if new_byte is some(byte) { line[index] = byte } else { line.truncate(index) }
-  row = (rows.in_line(line) catch :lone_return { return }) else return
+  row = (find_row(line) catch :lone_return { return }) else return
   pose = rows.parse_pose(row) catch _ { return }
   converted = between("RUB:m:yxz:deg", "FRU:in:xyz:rad").pose(pose) catch :too_large { return }
   expect (rows.parse_pose(converted.row_like(row)).rotation is none) == (pose.rotation is none)

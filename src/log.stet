@@ -1,9 +1,10 @@
 // Converts the named columns of a tracking log, and copies the rest.
 import ./axes { Axes }
-import ./cells { CellError, TextLine, Separator, are_cells, is_one_cell }
+import ./cells { CellError, Separator, are_cells, is_one_cell }
 import ./conversion { Conversion, RotationError }
 import ./groups { Group, quaternion_of }
 import ./header { Header, HeaderError, Located }
+import ./lines { LineError, TextLine }
 import ./number {
   Number, a_decimal_is_never_rounded, decimal_is_plain, is_decimal, is_printed, spells,
 }
@@ -182,6 +183,7 @@ fn Plan.new(conversion: Conversion, first_line: [u8], groups: [Group]) -> Plan {
     Plan { conversion, header, groups: header.locate(groups) }
   } catch error {
     fail match error {
+      LineError(problem) => bad_line(0, problem.message())
       CellError(problem) => bad_line(0, problem.message())
       HeaderError(problem) => BadLog { message: problem.message() }
     }
@@ -208,6 +210,7 @@ pub fn convert(conversion: Conversion, input: [u8], groups: [Group]) -> Converte
 
     converted.push(plan.convert_line(lines[at], edit tallies) catch error {
       fail match error {
+        LineError(problem) => bad_line(at, problem.message())
         CellError(problem) => bad_line(at, problem.message())
         BadRow(problem) => bad_line(at, problem.message)
       }

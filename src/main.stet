@@ -9,6 +9,7 @@ import ./convention { Convention }
 import ./conversion { Conversion, OneLengthUnit, RotationError }
 import ./explain
 import ./groups { Group }
+import ./lines { LineError, find_row }
 import ./log
 import ./match_report
 import ./matching { Sample }
@@ -127,9 +128,10 @@ fn each_row(file: cli.FileOrDash, handle: fn(Str) fails RowError | RotationError
   var line_number = 0
   io.reader_or_stdin(file.path()).each_line(line => {
     line_number += 1
-    if rows.in_line(line) is some(row) { handle(row) }
+    if find_row(line) is some(row) { handle(row) }
   }) catch error {
     message = match error {
+      LineError(problem) => "line {line_number}: {problem.message()}"
       RowError(problem) => "line {line_number}: {problem.message()}"
       RotationError(problem) => "line {line_number}: {problem.message()}"
       io.Error(problem) => "{problem}"

@@ -6,17 +6,13 @@ import ./triple { Triple }
 pub type RowError =
   | not_a_number(Text)
   | wrong_count(expected: Text, found: Size)
-  | empty_cell
   | commas_in_numbers
-  | lone_return
 
 pub fn RowError.message(self) -> Text {
   match self {
     :not_a_number(word) => "expected a number such as -1.5 or 2e-3, but found \"{word}\""
     :wrong_count(expected, found) => "expected {expected} numbers, but found {found}"
-    :empty_cell => "there's an empty cell before a tab"
     :commas_in_numbers => "this could be three numbers with decimal commas or thousands separators, so write each as in 1234.5, or space the commas evenly"
-    :lone_return => "a line has to end with LF or CR LF, and not with CR alone"
   }
 }
 
@@ -107,33 +103,4 @@ pub fn parse_two_triples(row: Str) -> (Triple, Triple) {
   [x, y, z, a, b, c] = numbers else fail RowError.wrong_count("6", numbers.size)
   if may_have_commas_in_numbers(row) { fail RowError.commas_in_numbers }
   (Triple { x, y, z }, Triple { x: a, y: b, z: c })
-}
-
-// A # inside a word starts no comment, or -1.#IND00, which is a NaN, would pass for -1.
-fn comment_start(line: [u8]) -> Int? {
-  line.find_all_bytes("#").first_where(at => at == 0 or line[at - 1] is ' ' | '\t')
-}
-
-// Splitting a row into words would skip an empty cell, and move the numbers after it to other
-// columns. Where there are commas, it's those that part the cells, and tabs are only padding.
-fn skips_a_cell(row: [u8]) -> Bool {
-  row.has('\t')
-    and not row.has(',')
-    and row.trim_end().split('\t').any(cell => cell.trim().is_empty())
-}
-
-// Returns the part of a file's line that's before any comment, or none if that's blank.
-pub fn in_line(line: [u8]) -> Text? {
-  // Lines that end with CR alone arrive as one. Two positions would then pass for a pose, and a
-  // comment would hide every row after it.
-  if line.trim_end().has('\r') { fail RowError.lone_return }
-
-  comment = comment_start(line)
-  padded = line[..comment else line.size]
-  row = padded.trim()
-
-  // Tabs that only indent a comment aren't cells.
-  if row.is_empty() and comment is not none { return none }
-  if skips_a_cell(padded) { fail RowError.empty_cell }
-  if row.is_empty() { none } else { row.utf8_lossy() }
 }

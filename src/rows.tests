@@ -1,3 +1,5 @@
+import ./lines { find_row }
+
 test "numbers are separated by commas or by spaces" {
   expect "{parse_triple(each("1,-2,.5", " 1 , -2 , .5 ", "1 -2\t.5"))}" == "1, -2, 0.5"
   expect parse_triple("1,5 2,5 3,5") fails :not_a_number("5 2")
@@ -70,7 +72,7 @@ test "six numbers with points are read, unless they're spaced like three" (
 type Reading = skipped | refused | numbers(List<Text>)
 
 fn reading(line: Str) -> Reading {
-  found = in_line(line) catch _ { return :refused }
+  found = find_row(line) catch _ { return :refused }
   row = found else return :skipped
   pose = parse_pose(row) catch _ { return :refused }
   :numbers(pose.position.texts() + (pose.rotation?.texts() else []))
