@@ -6,10 +6,10 @@ import ./groups { Group, quaternion_of }
 import ./header { Header, HeaderError, Located }
 import ./lines { LineError, TextLine }
 import ./number {
-  Number, a_decimal_is_never_rounded, decimal_is_plain, is_decimal, is_printed, spells,
+  Number, a_decimal_is_never_rounded, decimal_is_plain, is_decimal, is_printed,
+  not_a_number_message, spells,
 }
 import ./quaternion { Quaternion, faces_same_way }
-import ./rows { RowError }
 
 part proofs/log
 
@@ -38,7 +38,7 @@ fn read_number(name: Str, value: [u8]) -> Number {
   claim if succeeds { spells(value, result) }
 
   if value.utf8() is some(word) and Number.parse(word) is some(number) { return number }
-  fail bad_column(name, RowError.not_a_number(value.utf8_lossy()).message())
+  fail bad_column(name, not_a_number_message(value.utf8_lossy()))
 }
 
 // Where the number that's furthest from zero lies.

@@ -80,6 +80,11 @@ pub fn Number.parse(text: Str) -> Number? {
   Number { numerator, denominator: Integer.from_int(1) }.shifted(exponent - fraction.size)
 }
 
+// What the user is told of a word that `Number.parse` refuses.
+pub fn not_a_number_message(word: Str) -> Text {
+  "expected a number such as -1.5 or 2e-3, but found \"{word}\""
+}
+
 fn power_of_ten(exponent: Size) -> Integer { Integer.from_int(10).pow(exponent) }
 
 // Multiplies by ten to the power `places`.

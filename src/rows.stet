@@ -1,5 +1,5 @@
 // Reads numbers that are written in a row.
-import ./number { Number, is_decimal, spells }
+import ./number { Number, is_decimal, not_a_number_message, spells }
 import ./pose { Pose }
 import ./triple { Triple }
 
@@ -10,7 +10,7 @@ pub type RowError =
 
 pub fn RowError.message(self) -> Text {
   match self {
-    :not_a_number(word) => "expected a number such as -1.5 or 2e-3, but found \"{word}\""
+    :not_a_number(word) => not_a_number_message(word)
     :wrong_count(expected, found) => "expected {expected} numbers, but found {found}"
     :commas_in_numbers => "this could be three numbers with decimal commas or thousands separators, so write each as in 1234.5, or space the commas evenly"
   }
@@ -70,6 +70,13 @@ spec fn has_six_words(row: Str) -> Bool {
   words_of(row).size == 6 and not may_have_commas_in_numbers(row)
 }
 
+// Takes a row and the numbers that were read from it. Returns none unless there are six.
+fn split_six(row: Str, numbers: [Number]) -> (Triple, Triple)? {
+  [x, y, z, a, b, c] = numbers else return none
+  if may_have_commas_in_numbers(row) { fail RowError.commas_in_numbers }
+  (Triple { x, y, z }, Triple { x: a, y: b, z: c })
+}
+
 pub fn parse_pose(row: Str) -> Pose {
   claim succeeds == (has_only_decimals(row) and (words_of(row).size == 3 or has_six_words(row)))
   claim if succeeds { holds_triple(row, 0, result.position) }
@@ -82,15 +89,10 @@ pub fn parse_pose(row: Str) -> Pose {
   }
 
   numbers = parse_numbers(row)
-  match numbers {
-    [x, y, z] => Pose { position: Triple { x, y, z }, rotation: none }
-    [_, _, _, _, _, _] if may_have_commas_in_numbers(row) => fail RowError.commas_in_numbers
-    [x, y, z, a, b, c] => Pose {
-      position: Triple { x, y, z },
-      rotation: Triple { x: a, y: b, z: c },
-    }
-    else => fail RowError.wrong_count("3 or 6", numbers.size)
-  }
+  if numbers is [x, y, z] { return Pose { position: Triple { x, y, z }, rotation: none } }
+  (position, rotation) =
+    split_six(row, numbers) else fail RowError.wrong_count("3 or 6", numbers.size)
+  Pose { position, rotation }
 }
 
 pub fn parse_two_triples(row: Str) -> (Triple, Triple) {
@@ -100,7 +102,5 @@ pub fn parse_two_triples(row: Str) -> (Triple, Triple) {
   }
 
   numbers = parse_numbers(row)
-  [x, y, z, a, b, c] = numbers else fail RowError.wrong_count("6", numbers.size)
-  if may_have_commas_in_numbers(row) { fail RowError.commas_in_numbers }
-  (Triple { x, y, z }, Triple { x: a, y: b, z: c })
+  split_six(row, numbers) else fail RowError.wrong_count("6", numbers.size)
 }
