@@ -1,7 +1,6 @@
 // These tests do what the account says, as a reader would, from its words alone.
 import system
-import ./arrows { facing }
-import ./axes { Direction }
+import ./arrows { Orientation, expect_same_facing }
 import ./convention { AngleStyle, AngleUnit, Convention, LengthUnit, Order }
 import ./groups { Group }
 import ./number { Number }
@@ -104,11 +103,8 @@ fn expect_worked_out(lines: [Text], answer: Triple, swapped: Triple, change: Rot
   limit = 2.0 * if to.unit == :degrees { last_place.to_radians() } else { last_place }
   order = Order.from_name(word_after(lines[3], "{change.from.order.name} is") else "")
     else panic("an order follows")
-  for side in Direction.all {
-    by_hand = facing(axes, AngleStyle { order, unit: change.from.unit }, swapped, side)
-    printed = facing(axes, to, answer, side)
-    for part in 0..3 { expect (by_hand[part] - printed[part]).abs() < limit }
-  }
+  by_hand = Orientation(axes, AngleStyle { order, unit: change.from.unit }, swapped)
+  expect_same_facing(by_hand, Orientation(axes, to, answer), limit)
 
   letters = to.order.name
   expect lines[5].starts_with("If the one about {letters[1..2]} is a right angle")

@@ -36,3 +36,19 @@ pub fn facing(axes: Axes, style: AngleStyle, angles: Triple, side: Direction) ->
     else panic("each line is used")
   blend(own[at], if [axes.x, axes.y, axes.z][at] == side { 1.0 } else { -1.0 }, own[at], 0.0)
 }
+
+// Three angles, with all that the model needs to turn an object by them.
+pub data Orientation { axes: Axes, style: AngleStyle, angles: Triple }
+
+pub fn Orientation.new(axes: Axes, style: AngleStyle, take angles: Triple) -> Orientation {
+  Orientation { axes, style, angles }
+}
+
+// Each side of the object points the same way, with each part of its arrow within the tolerance.
+pub fn expect_same_facing(before: Orientation, after: Orientation, tolerance: F64) {
+  for side in Direction.all {
+    was = facing(before.axes, before.style, before.angles, side)
+    now = facing(after.axes, after.style, after.angles, side)
+    for part in 0..3 { expect (was[part] - now[part]).abs() < tolerance }
+  }
+}

@@ -1,5 +1,5 @@
-import ./arrows { facing }
-import ./axes { Axes, Direction }
+import ./arrows { Orientation, expect_same_facing }
+import ./axes { Axes }
 import ./convention { AngleStyle, Convention }
 
 test "a group is a kind and its exact names" {
@@ -56,9 +56,9 @@ test "a converted attitude faces the same way" (
   )
   before = angles.map(angle => Number.of(angle))
   after = Kind.attitude.convert(conversion, before)
-  for side in Direction.all {
-    was = facing(from_axes, from, about_xyz(from_axes, before), side)
-    now = facing(to_axes, to, about_xyz(to_axes, after), side)
-    for part in 0..3 { expect (was[part] - now[part]).abs() < 1e-9 }
-  }
+  expect_same_facing(
+    Orientation(from_axes, from, about_xyz(from_axes, before)),
+    Orientation(to_axes, to, about_xyz(to_axes, after)),
+    1e-9,
+  )
 }

@@ -1,6 +1,5 @@
 import extra/space { Quat }
-import ./arrows { Arrow, facing }
-import ./axes { Direction }
+import ./arrows { Orientation, expect_same_facing }
 import ./convention { AngleStyle }
 
 fn number(text: Str) -> Number { Number.parse(text) else panic("that's a number") }
@@ -24,21 +23,18 @@ test "a quaternion is swapped and flipped as angles are, and never normalised" {
 }
 
 // The model that turns arrows only knows angles, so a unit quaternion is put in those.
-fn facing_of(axes: Axes, rotation: Quaternion, side: Direction) -> Arrow {
+fn orientation(axes: Axes, rotation: Quaternion) -> Orientation {
   parts = (rotation.vector.texts() + [rotation.w.text()]).map(
     text => text.to_float() else panic("that's a float")
   )
   (x, y, z) = Quat { parts: [parts[0], parts[1], parts[2], parts[3]] }.to_euler(:xyz)
   angles = Triple { x: number("{x}"), y: number("{y}"), z: number("{z}") }
-  facing(axes, AngleStyle { order: :xyz, unit: :radians }, angles, side)
+  Orientation(axes, AngleStyle { order: :xyz, unit: :radians }, angles)
 }
 
 test "a converted quaternion faces the same way" (from: Axes, to: Axes, parts: [i8; 4]) {
   length = F64(parts.sum(part => Int(part) * part)).sqrt()
   if length == 0.0 { return }
   before = quaternion(parts.map(part => "{F64(part) / length}"))
-  for side in Direction.all {
-    (was, now) = (facing_of(from, before, side), facing_of(to, before.converted(from, to), side))
-    for part in 0..3 { expect (was[part] - now[part]).abs() < 1e-9 }
-  }
+  expect_same_facing(orientation(from, before), orientation(to, before.converted(from, to)), 1e-9)
 }

@@ -1,5 +1,4 @@
-import ./arrows { facing }
-import ./axes { Direction }
+import ./arrows { Orientation, expect_same_facing }
 import ./rows
 
 fn turned(from: Str, to: Str, angles: Str) -> Text {
@@ -49,14 +48,13 @@ fn expect_within_half_a_turn(angles: Triple, style: AngleStyle) {
   }
 }
 
-fn expect_same_facing(change: RotationChange, before: Triple) {
+fn expect_converts_well(change: RotationChange, before: Triple) {
   after = change.apply(before)
-  for side in Direction.all {
-    was = facing(change.from_axes, change.from, before, side)
-    now = facing(change.to_axes, change.to, after, side)
-    for part in 0..3 { expect (was[part] - now[part]).abs() < 1e-10 }
-  }
-
+  expect_same_facing(
+    Orientation(change.from_axes, change.from, before),
+    Orientation(change.to_axes, change.to, after),
+    1e-10,
+  )
   if change.needs_reordering() { expect_within_half_a_turn(after, change.to) }
 }
 
@@ -68,11 +66,11 @@ test "just off gimbal lock, the outer angles still add up" {
   ) else panic("both have angles")
   angles = rows.parse_triple("0.3, 1.570796326795, 0")
   expect change.apply(angles).y.text() == "90"
-  expect_same_facing(change, angles)
+  expect_converts_well(change, angles)
 }
 
 test "a converted rotation faces the same way" (change: RotationChange, x: i16, y: i16, z: i16) {
-  expect_same_facing(change, Triple {
+  expect_converts_well(change, Triple {
     x: Number.of(x, 37),
     y: Number.of(y, 37),
     z: Number.of(z, 37),
@@ -97,7 +95,7 @@ test "it faces the same way at gimbal lock, and near it" (
   z: NearRightAngle,
 ) {
   in_degrees = RotationChange { ..change, from: AngleStyle { ..change.from, unit: :degrees } }
-  expect_same_facing(in_degrees, Triple { x: x.degrees(), y: y.degrees(), z: z.degrees() })
+  expect_converts_well(in_degrees, Triple { x: x.degrees(), y: y.degrees(), z: z.degrees() })
 }
 
 test "it faces the same way when the new order is the one that locks" (
@@ -123,7 +121,7 @@ test "it faces the same way when the new order is the one that locks" (
     to: there.from,
   }
 
-  expect_same_facing(back, there.apply(locked))
+  expect_converts_well(back, there.apply(locked))
 }
 
 type Scale = Int where 0 <= it <= 22
@@ -156,11 +154,11 @@ test "it faces the same way, however many whole turns its angles have" (
       to = AngleStyle { order, unit }
       after =
         RotationChange { ..change, to }.apply(large).map(angle => without_whole_turns(angle, unit))
-      for side in Direction.all {
-        was = facing(change.from_axes, change.from, small, side)
-        now = facing(change.to_axes, to, after, side)
-        for part in 0..3 { expect (was[part] - now[part]).abs() < 1e-11 }
-      }
+      expect_same_facing(
+        Orientation(change.from_axes, change.from, small),
+        Orientation(change.to_axes, to, after),
+        1e-11,
+      )
     }
   }
 }
