@@ -2,11 +2,12 @@
 import system
 import ./arrows { Orientation, expect_same_facing }
 import ./convention { AngleStyle, AngleUnit, Convention, LengthUnit, Order }
+import ./fixtures { conversion_between, exact, number_from, whole_conversion }
 import ./groups { Group }
 import ./number { Number }
 import ./triple { Triple }
 
-const pi = Number.parse("3.14159265358979323846264338327950288") else panic("that's a number")
+const pi = number_from("3.14159265358979323846264338327950288")
 
 // The indented lines below a heading.
 fn section(account: [Text], heading: Str) -> List<Text> {
@@ -42,7 +43,7 @@ fn follow_swaps(lines: [Text], values: Triple) -> Triple {
 // Compares what's printed, since that's where a length is rounded.
 fn expect_printed(answer: Triple, by_hand: Triple) {
   for axis in Axis.all {
-    printed = Number.parse(answer.at(axis).text()) else panic("that's a number")
+    printed = number_from(answer.at(axis).text())
     expect printed.equals(by_hand.at(axis))
   }
 }
@@ -51,7 +52,7 @@ fn expect_printed(answer: Triple, by_hand: Triple) {
 fn decimals(values: [i32; 3], is_long: Bool) -> Triple {
   Triple.by_axis(axis => {
     tail = if is_long { "12345678901234567" } else { "" }
-    Number.parse("{values[Int(axis)] % 400}.{Int(axis) + 1}{tail}") else panic("that's a number")
+    number_from("{values[Int(axis)] % 400}.{Int(axis) + 1}{tail}")
   })
 }
 
@@ -72,7 +73,7 @@ test "following the account by hand gives the program's position" (
       var by_hand = follow_swaps(lines, position)
       if lines[3] != "Lengths keep their unit." {
         expect lines[3].starts_with("Lengths go from {from.name} to {to.name}, so each is ")
-        factor = Number.parse(word_after(lines[3], "by") else "") else panic("a number follows")
+        factor = number_from(word_after(lines[3], "by") else "")
         is_divided = lines[3].contains("divided by")
         by_hand =
           by_hand.map(length => if is_divided { length.over(factor) } else { length.times(factor) })
@@ -113,10 +114,7 @@ fn expect_worked_out(lines: [Text], answer: Triple, swapped: Triple, change: Rot
 
 fn expect_rotation_follows(change: RotationChange, angles: Triple) {
   (from, to) = (change.from, change.to)
-  conversion = Conversion.new(
-    Convention { axes: change.from_axes, length: :meters, angle_style: from },
-    Convention { axes: change.to_axes, length: :feet, angle_style: to },
-  )
+  conversion = whole_conversion(change, :feet)
   lines = section(of_conversion(conversion), "Rotations")
   (swapped, answer) = (follow_swaps(lines, angles), conversion.rotation(angles))
   unit_line = lines[lines.size - 1]
@@ -170,12 +168,7 @@ test "following the account by hand gives the program's rotation" (
 
 test "the words beside each formula are true" (change: RotationChange) {
   (from, to) = (change.from_axes, change.to_axes)
-  account = of_conversion(
-    Conversion.new(
-      Convention { axes: from, length: :meters, angle_style: change.from },
-      Convention { axes: to, length: :meters, angle_style: change.to },
-    )
-  )
+  account = of_conversion(whole_conversion(change, :meters))
   is_mirrored = account[1] == "Handedness CHANGES."
   for axis in Axis.all {
     moves = section(account, "Positions")[Int(axis)]
@@ -200,13 +193,6 @@ test "the words beside each formula are true" (change: RotationChange) {
   }
 }
 
-fn whole_conversion(change: RotationChange) -> Conversion {
-  Conversion.new(
-    Convention { axes: change.from_axes, length: :meters, angle_style: change.from },
-    Convention { axes: change.to_axes, length: :feet, angle_style: change.to },
-  )
-}
-
 fn log_account(conversion: Conversion, kinds: [Kind]) -> List<Text> {
   groups = kinds.map(kind => Group { kind, names: List.filled(kind.size, "a") })
   of_log(conversion, groups.map(group => Tally { group }), [])
@@ -216,7 +202,7 @@ test "a log's account has each kind that was named once, and no other" (
   change: RotationChange,
   kinds: List<Kind>,
 ) {
-  conversion = whole_conversion(change)
+  conversion = whole_conversion(change, :feet)
   (account, plain) = (log_account(conversion, kinds), of_conversion(conversion))
   expect account[..2] == plain[..2]
   for at, title in ["Positions", "Rotations", "Attitudes", "Quaternions"] {
@@ -234,7 +220,7 @@ test "following the account by hand gives the program's quaternion" (
   change: RotationChange,
   values: [i32; 3],
 ) {
-  conversion = whole_conversion(change)
+  conversion = whole_conversion(change, :feet)
   lines = section(log_account(conversion, [:quaternion]), "Quaternions")
   (vector, w) = (decimals(values, true), Number.of(7))
   expect Kind.quaternion.convert(conversion, vector.list() + [w])
@@ -244,7 +230,7 @@ test "following the account by hand gives the program's quaternion" (
 
 // An attitude's lines have to say what a rotation's do, which are followed by hand above.
 test "the account gives an attitude's axes, signs and rounding" (change: RotationChange) {
-  account = log_account(whole_conversion(change), [:rotation, :attitude])
+  account = log_account(whole_conversion(change, :feet), [:rotation, :attitude])
   (turns, lines) = (section(account, "Rotations"), section(account, "Attitudes"))
   expect lines[3..] == turns[3..]
   for at, (name, letters) in [("yaw", "UD"), ("pitch", "RL"), ("roll", "FB")] {
@@ -259,7 +245,7 @@ test "the account gives an attitude's axes, signs and rounding" (change: Rotatio
 }
 
 test "a column's name can't disturb the account" {
-  conversion = Conversion.new(Convention.parse("RUB"), Convention.parse("RUF"))
+  conversion = conversion_between("RUB", "RUF")
   name = system.decode_file_name(concat(["é", [0xe9, 0x1b], "[2J"]))
   expect section(of_log(conversion, [], [Column { at: 0, name }]), "Left alone")
     == ["column 1: \"é\u{fffd}\u{fffd}[2J\""]

@@ -1,12 +1,9 @@
+import ./fixtures { conversion_between }
 import ./lines { find_row }
 import ./rows
 
-fn between(from: Str, to: Str) -> Conversion {
-  Conversion.new(Convention.parse(from), Convention.parse(to))
-}
-
 fn moved(from: Str, to: Str, position: Str) -> Text {
-  "{between(from, to).position(rows.parse_triple(position))}"
+  "{conversion_between(from, to).position(rows.parse_triple(position))}"
 }
 
 test "lengths are scaled without floating-point error" {
@@ -22,8 +19,8 @@ test "only a length whose digits never end is rounded" {
 }
 
 test "a unit is never guessed" {
-  expect between("RUB:m", "RUF") fails OneLengthUnit {}
-  expect between("RUB", "RUF:m") fails OneLengthUnit {}
+  expect conversion_between("RUB:m", "RUF") fails OneLengthUnit {}
+  expect conversion_between("RUB", "RUF:m") fails OneLengthUnit {}
 }
 
 test "a damaged row is converted or refused, and never crashes" (at: u8, new_byte: u8?) {
@@ -32,6 +29,9 @@ test "a damaged row is converted or refused, and never crashes" (at: u8, new_byt
   if new_byte is some(byte) { line[index] = byte } else { line.truncate(index) }
   row = (find_row(line) catch :lone_return { return }) else return
   pose = rows.parse_pose(row) catch _ { return }
-  converted = between("RUB:m:yxz:deg", "FRU:in:xyz:rad").pose(pose) catch :too_large { return }
+  converted = conversion_between("RUB:m:yxz:deg", "FRU:in:xyz:rad").pose(pose) catch :too_large {
+    return
+  }
+
   expect (rows.parse_pose(converted.row_like(row)).rotation is none) == (pose.rotation is none)
 }

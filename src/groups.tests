@@ -1,6 +1,8 @@
 import ./arrows { Orientation, expect_same_facing }
 import ./axes { Axes }
-import ./convention { AngleStyle, Convention }
+import ./convention { AngleStyle }
+import ./fixtures { conversion_between, exact, whole_conversion }
+import ./rotation { RotationChange }
 
 test "a group is a kind and its exact names" {
   expect Group.parse("position=a,b,c") == Group { kind: :position, names: ["a", "b", "c"] }
@@ -24,7 +26,7 @@ test "a malformed group is refused" {
 }
 
 test "each kind is converted in its own way" {
-  conversion = Conversion.new(Convention.parse("RUB:m:yxz:deg"), Convention.parse("FRU:cm:zyx:deg"))
+  conversion = conversion_between("RUB:m:yxz:deg", "FRU:cm:zyx:deg")
   (kind, expected) = each(
     (Kind.position, "-300 100 200"),
     (Kind.rotation, "3 -1 -2"),
@@ -50,10 +52,7 @@ test "a converted attitude faces the same way" (
   to: AngleStyle,
   angles: [i8; 3],
 ) {
-  conversion = Conversion.new(
-    Convention { axes: from_axes, length: :meters, angle_style: from },
-    Convention { axes: to_axes, length: :meters, angle_style: to },
-  )
+  conversion = whole_conversion(RotationChange { from_axes, from, to_axes, to }, :meters)
   before = angles.map(angle => Number.of(angle))
   after = Kind.attitude.convert(conversion, before)
   expect_same_facing(

@@ -1,8 +1,8 @@
-import ./convention { Convention }
+import ./fixtures { conversion_between }
 
 fn run(codes: Str, groups: Str, input: [u8]) -> Converted {
-  [from, to] = codes.words().map(code => Convention.parse(code)) else panic("there are two codes")
-  convert(Conversion.new(from, to), input, groups.words().map(group => Group.parse(group)))
+  [from, to] = codes.words().list() else panic("there are two codes")
+  convert(conversion_between(from, to), input, groups.words().map(group => Group.parse(group)))
 }
 
 fn mirrored(input: Str) -> Text {

@@ -1,18 +1,11 @@
-import ./axes { Direction }
 import ./convention { LengthUnit }
-import ./triple { Triple }
+import ./fixtures { Small, exact }
 
 // The words of each row: two codes, three swaps, the handedness and the worst miss.
 fn rows(report: Report) -> List<List<Text>> {
   report.lines[2..]
     .filter(line => line.starts_with("  "))
     .map(line => line.words().map(word => "{word}"))
-}
-
-type Small = Int where -3 <= it <= 3
-
-fn exact(point: [Small; 3]) -> Triple {
-  Triple { x: Number.of(point[0]), y: Number.of(point[1]), z: Number.of(point[2]) }
 }
 
 test "each row's swaps lead from its first code to its second, and a mirror image CHANGES" {

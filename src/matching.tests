@@ -1,3 +1,4 @@
+import ./fixtures { Small, exact }
 import ./rows
 
 fn sample(first: Str, second: Str) -> Sample {
@@ -45,8 +46,6 @@ test "the default tolerance is 1% of the first tool's largest coordinate, wherev
   expect default_tolerance([small, large]).text() == "0.5"
 }
 
-type Small = Int where -3 <= it <= 3
-
 // The model compares whole micrometers in each direction, and knows nothing of swaps.
 fn reach(axes: Axes, unit: LengthUnit, point: [Small; 3], toward: Direction) -> Int {
   var total = 0
@@ -59,10 +58,6 @@ fn reach(axes: Axes, unit: LengthUnit, point: [Small; 3], toward: Direction) -> 
   }
 
   total * unit.micrometers
-}
-
-fn exact(point: [Small; 3]) -> Triple {
-  Triple { x: Number.of(point[0]), y: Number.of(point[1]), z: Number.of(point[2]) }
 }
 
 test "a code is listed just when a simple model says that it fits" (

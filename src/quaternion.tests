@@ -1,11 +1,10 @@
 import extra/space { Quat }
 import ./arrows { Orientation, expect_same_facing }
 import ./convention { AngleStyle }
-
-fn number(text: Str) -> Number { Number.parse(text) else panic("that's a number") }
+import ./fixtures { number_from }
 
 fn quaternion(parts: [Text]) -> Quaternion {
-  [x, y, z, w] = parts.map(part => number(part)) else panic("there are four parts")
+  [x, y, z, w] = parts.map(part => number_from(part)) else panic("there are four parts")
   Quaternion { vector: Triple { x, y, z }, w }
 }
 
@@ -28,7 +27,7 @@ fn orientation(axes: Axes, rotation: Quaternion) -> Orientation {
     text => text.to_float() else panic("that's a float")
   )
   (x, y, z) = Quat { parts: [parts[0], parts[1], parts[2], parts[3]] }.to_euler(:xyz)
-  angles = Triple { x: number("{x}"), y: number("{y}"), z: number("{z}") }
+  angles = Triple { x: number_from("{x}"), y: number_from("{y}"), z: number_from("{z}") }
   Orientation(axes, AngleStyle { order: :xyz, unit: :radians }, angles)
 }
 

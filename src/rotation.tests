@@ -1,10 +1,14 @@
 import ./arrows { Orientation, expect_same_facing }
+import ./fixtures { number_from }
 import ./rows
 
-fn turned(from: Str, to: Str, angles: Str) -> Text {
-  change = RotationChange.between(Convention.parse(from), Convention.parse(to))
+fn change_between(from: Str, to: Str) -> RotationChange {
+  RotationChange.between(Convention.parse(from), Convention.parse(to))
     else panic("both have angles")
-  "{change.apply(rows.parse_triple(angles))}"
+}
+
+fn turned(from: Str, to: Str, angles: Str) -> Text {
+  "{change_between(from, to).apply(rows.parse_triple(angles))}"
 }
 
 test "in the same order, angles are only swapped and flipped" {
@@ -60,10 +64,7 @@ fn expect_converts_well(change: RotationChange, before: Triple) {
 
 // The middle angle is rounded to 90 here, though the rotation isn't quite locked.
 test "just off gimbal lock, the outer angles still add up" {
-  change = RotationChange.between(
-    Convention.parse("RUB:m:yxz:rad"),
-    Convention.parse("RUB:m:zyx:deg"),
-  ) else panic("both have angles")
+  change = change_between("RUB:m:yxz:rad", "RUB:m:zyx:deg")
   angles = rows.parse_triple("0.3, 1.570796326795, 0")
   expect change.apply(angles).y.text() == "90"
   expect_converts_well(change, angles)
@@ -129,11 +130,11 @@ type Scale = Int where 0 <= it <= 22
 // The model has its own digits of pi.
 fn one_turn(unit: AngleUnit) -> Number {
   if unit == :degrees { return Number.of(360) }
-  Number.parse("6.283185307179586476925286766559005768394338798750") else panic("that's a number")
+  number_from("6.283185307179586476925286766559005768394338798750")
 }
 
 fn without_whole_turns(angle: Number, unit: AngleUnit) -> Number {
-  part = Number.parse("{angle.over(one_turn(unit)).remainder()}") else panic("that's a number")
+  part = number_from("{angle.over(one_turn(unit)).remainder()}")
   part.times(one_turn(unit))
 }
 
@@ -145,7 +146,7 @@ test "it faces the same way, however many whole turns its angles have" (
 ) {
   small = Triple.by_axis(axis => Number.of(parts[Int(axis)], 37))
   large = Triple.by_axis(axis => {
-    count = Number.parse("{turns[Int(axis)]}e{scale}") else panic("that's a number")
+    count = number_from("{turns[Int(axis)]}e{scale}")
     small.at(axis).minus(count.times(one_turn(change.from.unit)))
   })
 
