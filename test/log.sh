@@ -1,12 +1,8 @@
 #!/bin/sh
 # Runs the built program, $PROGRAM, on a long tracking log. It starts in an empty folder.
 set -eu
+. "$(dirname "$0")/helpers.sh"
 export LC_ALL=C
-
-complain() {
-  echo "$1"
-  exit 1
-}
 
 # An hour of three devices at 90 Hz, with a note that isn't UTF-8. The last device is lost in every
 # 50th row. No number ends in 0, so each should come back exactly as written.
@@ -54,18 +50,14 @@ cmp converted quiet
 
 # A log isn't given without its account, and one that can't be written isn't a success.
 if [ -w /dev/full ]; then
-  code=0
-  convert RUB:m:yxz:deg RUF:m:yxz:deg short > rows 2> /dev/full || code=$?
-  [ $code = 101 ] || complain "a lost account went unnoticed"
+  expect_lost convert RUB:m:yxz:deg RUF:m:yxz:deg short > rows 2> /dev/full ||
+    complain "a lost account went unnoticed"
   [ ! -s rows ] || complain "a log was given without its account"
-  code=0
-  convert RUB:m:yxz:deg RUF:m:yxz:deg short > /dev/full 2> account || code=$?
-  [ $code = 101 ] || complain "a lost log went unnoticed"
-  code=0
-  convert -q RUB:m:yxz:deg RUF:m:yxz:deg short > rows 2> /dev/full || code=$?
-  [ $code = 101 ] || complain "a lost warning went unnoticed"
+  expect_lost convert RUB:m:yxz:deg RUF:m:yxz:deg short > /dev/full 2> account ||
+    complain "a lost log went unnoticed"
+  expect_lost convert -q RUB:m:yxz:deg RUF:m:yxz:deg short > rows 2> /dev/full ||
+    complain "a lost warning went unnoticed"
   [ ! -s rows ] || complain "a quiet log was given without its warning"
-  code=0
-  convert -q RUB:m:yxz:deg FLU:m:yxz:deg short > /dev/full 2> account || code=$?
-  [ $code = 101 ] || complain "a lost quiet log went unnoticed"
+  expect_lost convert -q RUB:m:yxz:deg FLU:m:yxz:deg short > /dev/full 2> account ||
+    complain "a lost quiet log went unnoticed"
 fi

@@ -1,6 +1,7 @@
 #!/bin/sh
 # Runs the built program, $PROGRAM, on a long recording. It starts in an empty folder.
 set -eu
+. "$(dirname "$0")/helpers.sh"
 
 # Half an hour of poses at 90 Hz. No number ends in 0, so each should come back exactly as written.
 awk 'function number(limit) {
@@ -55,29 +56,23 @@ awk '{ print NR % 50 ? $0 : "999999 999999 999999 0 0 0" }' pairs |
 
 # Output that can't be written is neither a success nor a miss. Rows aren't given without their
 # account, which may be all that says that the handedness changes.
-expect_lost() {
-  code=0
-  echo "$1" | { shift; "$PROGRAM" "$@"; } || code=$?
-  [ $code = 101 ]
-}
-
-complain() {
-  echo "$1"
-  exit 1
-}
-
 if [ -w /dev/full ]; then
-  expect_lost '' explain RUB > /dev/full 2> error || complain "lost output went unnoticed"
-  expect_lost '1 2 3 4 4 4' match - > /dev/full 2> error || complain "a lost report passed for a miss"
+  expect_lost "$PROGRAM" explain RUB > /dev/full 2> error || complain "lost output went unnoticed"
+  echo 1 2 3 4 4 4 | expect_lost "$PROGRAM" match - > /dev/full 2> error ||
+    complain "a lost report passed for a miss"
   [ -s error ] || complain "a report was lost with no message"
-  expect_lost '1 2 3' convert RUB RUF --file - > rows 2> /dev/full || complain "a lost account went unnoticed"
+  echo 1 2 3 | expect_lost "$PROGRAM" convert RUB RUF --file - > rows 2> /dev/full ||
+    complain "a lost account went unnoticed"
   [ ! -s rows ] || complain "rows were given without their account"
 
   # A quiet run needs standard error only if the handedness changes.
   for given in --file=- --position=1,2,3; do
-    expect_lost '1 2 3' convert -q RUB FLU $given > /dev/full 2> error || complain "lost quiet output went unnoticed"
-    expect_lost '1 2 3' convert -q RUB RUF $given > rows 2> /dev/full || complain "a lost warning went unnoticed"
+    echo 1 2 3 | expect_lost "$PROGRAM" convert -q RUB FLU $given > /dev/full 2> error ||
+      complain "lost quiet output went unnoticed"
+    echo 1 2 3 | expect_lost "$PROGRAM" convert -q RUB RUF $given > rows 2> /dev/full ||
+      complain "a lost warning went unnoticed"
     [ ! -s rows ] || complain "results were given without their warning"
-    echo 1 2 3 | "$PROGRAM" convert -q RUB FLU $given > rows 2> /dev/full || complain "failed with nothing to tell"
+    echo 1 2 3 | "$PROGRAM" convert -q RUB FLU $given > rows 2> /dev/full ||
+      complain "failed with nothing to tell"
   done
 fi
