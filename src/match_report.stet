@@ -2,7 +2,7 @@
 import ./axes { Axes, Axis, determinant }
 import ./convention { Convention }
 import ./conversion { Conversion }
-import ./matching { Fit, Sample, all_agree, are_the_nearest, is_candidate }
+import ./matching { Measurement, Sample, all_agree, are_the_nearest, is_candidate }
 import ./number { Number, is_printed }
 import ./swaps { Swaps }
 
@@ -11,7 +11,7 @@ import ./swaps { Swaps }
 const stand_in = Convention { axes: Axes { x: :right, y: :up, z: :back } }
 
 // `nearest` is empty unless `fits` is.
-pub data Report { lines: List<Text>, fits: List<Fit>, nearest: List<Fit> }
+pub data Report { lines: List<Text>, fits: List<Measurement>, nearest: List<Measurement> }
 
 // Where the second tool's x, y and z come from, as in "-z +x +y".
 fn formula(conversion: Conversion) -> Text {
@@ -43,58 +43,64 @@ fn miss_to_show(miss: Number, tolerance: Number) -> Number {
   if miss.is_at_most(tolerance) and tolerance.is_at_most(rounded) { tolerance } else { rounded }
 }
 
-// The line has the fit's two codes, whether one mirrors the other, and its worst miss.
-spec fn is_row_for(line: [u8], fit: Fit, tolerance: Number) -> Bool {
-  (from, to) = (fit.conversion.from, fit.conversion.to)
+// The line has the candidate's two codes, whether one mirrors the other, and its worst miss.
+spec fn is_row_for(line: [u8], measured: Measurement, tolerance: Number) -> Bool {
+  (from, to) = (measured.conversion.from, measured.conversion.to)
   hand = if determinant(from.axes) == determinant(to.axes) { "same" } else { "CHANGES" }
   any width: Int {
     any miss: Text {
       line
-          == "  {from.code().pad_end(width)}  {to.code().pad_end(6)}  {formula(fit.conversion).pad_end(14)}  {hand.pad_end(10)}  {miss}"
+          == "  {from.code().pad_end(width)}  {to.code().pad_end(6)}  {formula(measured.conversion).pad_end(14)}  {hand.pad_end(10)}  {miss}"
         and any shown: Number {
-          is_printed(miss, shown) and is_fair_to_show(shown, fit.worst_miss, tolerance)
+          is_printed(miss, shown) and is_fair_to_show(shown, measured.worst_miss, tolerance)
         }
     }
   }
 }
 
-fn fit_row(fit: Fit, tolerance: Number, width: Int) -> Text {
-  claim is_row_for(result, fit, tolerance)
+fn table_row(measured: Measurement, tolerance: Number, width: Int) -> Text {
+  claim is_row_for(result, measured, tolerance)
 
-  (from, to) = (fit.conversion.from, fit.conversion.to)
+  (from, to) = (measured.conversion.from, measured.conversion.to)
   hand = if from.axes.hand() == to.axes.hand() { "same" } else { "CHANGES" }
   table_line(
     width,
     from.code(),
     to.code(),
-    formula(fit.conversion),
+    formula(measured.conversion),
     hand,
-    miss_to_show(fit.worst_miss, tolerance).text(),
+    miss_to_show(measured.worst_miss, tolerance).text(),
   )
 }
 
-fn fit_table(fits: [Fit], tolerance: Number) -> List<Text> {
-  claim result.size == 1 + fits.size
-  claim every at, fit in fits { is_row_for(result[1 + at], fit, tolerance) }
+fn table_lines(listed: [Measurement], tolerance: Number) -> List<Text> {
+  claim result.size == 1 + listed.size
+  claim every at, measured in listed { is_row_for(result[1 + at], measured, tolerance) }
 
-  width = max("first".size, fits.map(fit => fit.conversion.from.code().size).max() else 0)
+  width =
+    max("first".size, listed.map(measured => measured.conversion.from.code().size).max() else 0)
   heading = table_line(width, "first", "second", "second's x y z", "handedness", "worst miss")
-  [heading] + fits.map(fit => fit_row(fit, tolerance, width))
+  [heading] + listed.map(measured => table_row(measured, tolerance, width))
 }
 
 // There's a fit for each convention that the samples agree with, and for no other.
-spec fn are_the_fits(fits: [Fit], first: Convention, samples: [Sample], tolerance: Number) -> Bool {
+spec fn are_the_fits(
+  fits: [Measurement],
+  first: Convention,
+  samples: [Sample],
+  tolerance: Number,
+) -> Bool {
   (every conversion: Conversion {
     fits.any(fit => fit.conversion == conversion)
       == (is_candidate(first, conversion) and all_agree(samples, conversion, tolerance))
   }) and (every fit in fits { fit.is_measured_on(samples) })
 }
 
-fn closest_first(first: Convention, samples: [Sample], tolerance: Number) -> List<Fit> {
+fn closest_first(first: Convention, samples: [Sample], tolerance: Number) -> List<Measurement> {
   claim are_the_fits(result, first, samples, tolerance)
 
-  var fits =
-    matching.fitting(first, samples, tolerance).map(conversion => Fit.of(conversion, samples))
+  var fits = matching.fitting(first, samples, tolerance)
+    .map(conversion => Measurement.of(conversion, samples))
   fits.sort_with((a, b) => not b.worst_miss.is_at_most(a.worst_miss))
   fits
 }
@@ -133,16 +139,16 @@ pub fn of_samples(samples: [Sample], known: Convention?, given_tolerance: Number
   first = known else stand_in
   tolerance = given_tolerance else matching.default_tolerance(samples)
   fits = closest_first(first, samples, tolerance)
-  nearest: List<Fit> = if fits.is_empty() { matching.nearest(first, samples) } else { [] }
+  nearest: List<Measurement> = if fits.is_empty() { matching.nearest(first, samples) } else { [] }
   question =
     "{samples.size.with_noun("sample", "samples")} to within {tolerance}, in the first tool's unit"
   lines: List<Text> = match fits.size {
     0 => ["No convention fits {question}. {nearest_words(nearest.size)}:"]
-      + fit_table(nearest, tolerance)
+      + table_lines(nearest, tolerance)
       + ["Check that the two tools share an origin, or raise --tolerance."]
-    1 => ["1 convention fits {question}:"] + fit_table(fits, tolerance)
+    1 => ["1 convention fits {question}:"] + table_lines(fits, tolerance)
     else => ["{fits.size} conventions fit {question}:"]
-      + fit_table(fits, tolerance)
+      + table_lines(fits, tolerance)
       + ["To tell them apart, add a sample whose three coordinates are large, and differ in size."]
   }
 

@@ -45,7 +45,7 @@ test "each fit has one row, with the closest first" (
   listed = rows(report)
   if fitting.is_empty() {
     nearest = matching.nearest(known, samples)
-    expect listed.map(row => row[1]) == nearest.map(fit => fit.conversion.to.code())
+    expect listed.map(row => row[1]) == nearest.map(measured => measured.conversion.to.code())
     expect report.lines[0].ends_with(
       if listed.size == 1 { ". The nearest is:" } else { ". {listed.size} tie for nearest:" }
     )

@@ -210,28 +210,29 @@ pub fn default_tolerance(samples: [Sample]) -> Number {
   largest.times(Number.of(1, 100))
 }
 
-pub data Fit { conversion: Conversion, worst_miss: Number }
+// How near a candidate comes to the samples, whether or not it fits them.
+pub data Measurement { conversion: Conversion, worst_miss: Number }
 
 // The worst miss is the smallest tolerance at which all of the samples fit.
-pub spec fn Fit.is_measured_on(self, samples: [Sample]) -> Bool {
+pub spec fn Measurement.is_measured_on(self, samples: [Sample]) -> Bool {
   every tolerance: Number {
     @worst_miss.is_no_more_than(tolerance)
       == (tolerance.numerator.value() >= 0 and all_agree(samples, @conversion, tolerance))
   }
 }
 
-pub fn Fit.of(conversion: Conversion, samples: [Sample]) -> Fit {
+pub fn Measurement.of(conversion: Conversion, samples: [Sample]) -> Measurement {
   claim result.conversion == conversion and result.is_measured_on(samples)
 
   var worst_miss = Number.of(0)
   for at, sample in samples {
-    invariant Fit { conversion, worst_miss }.is_measured_on(samples[..at])
+    invariant Measurement { conversion, worst_miss }.is_measured_on(samples[..at])
 
     misses = sample.misses(conversion)
     worst_miss = worst_miss.max(misses.x).max(misses.y).max(misses.z)
   }
 
-  Fit { conversion, worst_miss }
+  Measurement { conversion, worst_miss }
 }
 
 // The sample doesn't fit at any tolerance that's below `miss`.
@@ -249,14 +250,14 @@ fn Sample.is_nearer(self, conversion: Conversion, miss: Number) -> Bool {
   not (miss.is_at_most(misses.x) or miss.is_at_most(misses.y) or miss.is_at_most(misses.z))
 }
 
-// The fit is a candidate's, and no candidate fits at a tolerance that's below its worst miss.
-spec fn Fit.has_least_miss(self, known: Convention, samples: [Sample]) -> Bool {
+// It's a candidate's, and no candidate fits at a tolerance that's below its worst miss.
+spec fn Measurement.has_least_miss(self, known: Convention, samples: [Sample]) -> Bool {
   is_candidate(known, @conversion) and @is_measured_on(samples) and every other: Conversion {
     if is_candidate(known, other) { @is_as_near_as(other, samples) }
   }
 }
 
-spec fn Fit.is_as_near_as(self, other: Conversion, samples: [Sample]) -> Bool {
+spec fn Measurement.is_as_near_as(self, other: Conversion, samples: [Sample]) -> Bool {
   every tolerance: Number {
     if tolerance.numerator.value() >= 0 and all_agree(samples, other, tolerance) {
       @worst_miss.is_no_more_than(tolerance)
@@ -285,11 +286,11 @@ inline fn all_pass(samples: [Sample], edit telling: List<Int>, passes: fn(Sample
 }
 
 // Returns the candidate with the smallest worst miss, or the first of them in a tie.
-fn first_nearest(known: Convention, samples: [Sample]) -> Fit {
+fn first_nearest(known: Convention, samples: [Sample]) -> Measurement {
   claim result.has_least_miss(known, samples)
 
   conversions = candidates(known)
-  var best = Fit.of(conversions[0], samples), telling = List<Int>()
+  var best = Measurement.of(conversions[0], samples), telling = List<Int>()
   for at in 1..conversions.size {
     invariant is_candidate(known, best.conversion) and best.is_measured_on(samples)
     invariant every tried in conversions[..at] { best.is_as_near_as(tried, samples) }
@@ -297,7 +298,7 @@ fn first_nearest(known: Convention, samples: [Sample]) -> Fit {
     conversion = conversions[at]
     if all_pass(samples, edit telling, sample => sample.is_nearer(conversion, best.worst_miss)) {
       spec before = best
-      best = Fit.of(conversion, samples)
+      best = Measurement.of(conversion, samples)
       proof nearer_than_the_best(best, before, samples, conversions[..at])
     } else {
       proof one_sample_settles_it(best, conversion, samples)
@@ -320,17 +321,18 @@ spec fn is_nearest(known: Convention, samples: [Sample], conversion: Conversion)
   }
 }
 
-// There's a fit for each nearest candidate, and for no other.
-pub spec fn are_the_nearest(fits: [Fit], known: Convention, samples: [Sample]) -> Bool {
+// Each nearest candidate is listed with its worst miss, and no other is.
+pub spec fn are_the_nearest(listed: [Measurement], known: Convention, samples: [Sample]) -> Bool {
   (every conversion: Conversion {
-    fits.any(fit => fit.conversion == conversion) == is_nearest(known, samples, conversion)
-  }) and (every fit in fits { fit.is_measured_on(samples) })
+    listed.any(measured => measured.conversion == conversion)
+      == is_nearest(known, samples, conversion)
+  }) and (every measured in listed { measured.is_measured_on(samples) })
 }
 
 // Returns every candidate that has the smallest worst miss, in the order that `fitting` gives.
-pub fn nearest(known: Convention, samples: [Sample]) -> List<Fit> {
+pub fn nearest(known: Convention, samples: [Sample]) -> List<Measurement> {
   claim are_the_nearest(result, known, samples) and not result.is_empty()
 
   worst_miss = first_nearest(known, samples).worst_miss
-  fitting(known, samples, worst_miss).map(conversion => Fit { conversion, worst_miss })
+  fitting(known, samples, worst_miss).map(conversion => Measurement { conversion, worst_miss })
 }

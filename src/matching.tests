@@ -90,11 +90,12 @@ test "the nearest are just those with the least worst miss, in the candidates' o
   samples = [Sample { first: exact(first), second: exact(second) }, sample("1 2 3", "-2 1 3")]
   listed = nearest(known, samples)
   least = listed[0].worst_miss
-  measured = candidates(known)
-    .map(conversion => Fit.of(conversion, samples))
-    .filter(fit => fit.worst_miss.is_at_most(least))
-  expect listed.map(fit => fit.conversion) == measured.map(fit => fit.conversion)
-  expect (listed + measured).all(fit => fit.worst_miss.equals(least))
+  expected = candidates(known)
+    .map(conversion => Measurement.of(conversion, samples))
+    .filter(measured => measured.worst_miss.is_at_most(least))
+  expect listed.map(measured => measured.conversion)
+    == expected.map(measured => measured.conversion)
+  expect (listed + expected).all(measured => measured.worst_miss.equals(least))
 }
 
 test "misses tie only if they're exactly equal, however they're written" {
