@@ -4,6 +4,7 @@ import ./convention { Convention, LengthUnit }
 import ./conversion { Conversion, position_stays_put, unit_size }
 import ./number { Number }
 import ./scales { Scales, brings_near }
+import ./swaps { Swaps }
 import ./triple { Triple, reach_along_axis, reach_denominator, reach_numerator }
 
 part proofs/matching
@@ -148,14 +149,13 @@ data Link { first: Axis, second: Axis, scale: Number }
 
 fn Link.of(conversion: Conversion, first: Axis) -> Link {
   (from, to) = (conversion.from, conversion.to)
-  direction = from.axes.direction(first)
-  second = to.axes.axis_on(direction.line)
-  size = Number.of(to.length?.micrometers else 1, from.length?.micrometers else 1)
-  Link {
-    first,
-    second,
-    scale: if to.axes.direction(second) == direction { size } else { size.negated() },
+  source = Swaps.for_positions(to.axes, from.axes).source(first)
+  size = match (from.length, to.length) {
+    (some(first_unit), some(second_unit)) => second_unit.scale_to(first_unit)
+    else => Number.of(1)
   }
+
+  Link { first, second: source.axis, scale: if source.is_flipped { size.negated() } else { size } }
 }
 
 // The scales that take every sample's coordinate on the second tool's axis near the first's.
@@ -267,16 +267,21 @@ spec fn Measurement.is_as_near_as(self, other: Conversion, samples: [Sample]) ->
 
 // A sample that rules out one candidate often rules out the next, and may lie at the end of a long
 // recording. So the positions of those that have done so are kept in `telling`, and tried first.
-// It's inline so that a caller's proof knows that the call of `passes` which said no has returned.
-inline fn all_pass(samples: [Sample], edit telling: List<Int>, passes: fn(Sample) -> Bool) -> Bool {
-  claim result == samples.all(passes)
+fn all_are_nearer(
+  samples: [Sample],
+  conversion: Conversion,
+  miss: Number,
+  edit telling: List<Int>,
+) -> Bool {
+  claim if result { all_agree(samples, conversion, miss) }
+  claim result or any sample in samples { sample.is_off_by(conversion, miss) }
 
   for at in telling {
-    if not passes(samples[at]) { return false }
+    if not samples[at].is_nearer(conversion, miss) { return false }
   }
 
   for at, sample in samples {
-    if not passes(sample) {
+    if not sample.is_nearer(conversion, miss) {
       telling.push(at)
       return false
     }
@@ -296,7 +301,7 @@ fn first_nearest(known: Convention, samples: [Sample]) -> Measurement {
     invariant every tried in conversions[..at] { best.is_as_near_as(tried, samples) }
 
     conversion = conversions[at]
-    if all_pass(samples, edit telling, sample => sample.is_nearer(conversion, best.worst_miss)) {
+    if all_are_nearer(samples, conversion, best.worst_miss, edit telling) {
       spec before = best
       best = Measurement.of(conversion, samples)
       proof nearer_than_the_best(best, before, samples, conversions[..at])
