@@ -1,8 +1,9 @@
 // Says in plain words which conventions fit some samples.
 import ./axes { Axes, Axis, determinant }
+import ./candidates { is_candidate }
 import ./convention { Convention }
 import ./conversion { Conversion }
-import ./matching { Measurement, Sample, all_agree, are_the_nearest, is_candidate }
+import ./matching { Measurement, Sample, all_agree, are_the_nearest }
 import ./number { Number, is_printed }
 import ./swaps { Swaps }
 

@@ -1,6 +1,7 @@
 // Finds the conventions that could relate two tools' positions.
 import ./axes { Axes, Axis, Direction }
-import ./convention { Convention, LengthUnit }
+import ./candidates { candidates_for, is_candidate }
+import ./convention { Convention }
 import ./conversion { Conversion, position_stays_put, unit_size }
 import ./number { Number }
 import ./scales { Scales, brings_near }
@@ -11,61 +12,6 @@ part proofs/matching
 
 // One point, as each of the two tools gave it.
 pub data Sample { first: Triple, second: Triple }
-
-fn all_axes() -> List<Axes> {
-  claim every axes: Axes { result.has(axes) }
-
-  Direction.all.flat_map(x => Direction.all.flat_map(y => Direction.all.filter_map(z => {
-    if x.line != y.line and y.line != z.line and x.line != z.line { Axes { x, y, z } } else { none }
-  })))
-}
-
-// The two tools' length units. If the first's isn't known, samples can't show which unit two tools
-// share, so one pair with no units stands for all of those.
-type Units { first: LengthUnit?, second: LengthUnit? } where (first is none) == (second is none)
-
-spec fn are_possible(known: LengthUnit?, first: LengthUnit?, second: LengthUnit?) -> Bool {
-  if known is none { first is none or first != second } else { first == known }
-}
-
-fn possible_units(known: LengthUnit?) -> List<Units> {
-  claim every units: Units {
-    result.has(units) == are_possible(known, units.first, units.second)
-  }
-
-  if known is not none {
-    return LengthUnit.all.map(second => Units { first: known, second })
-  }
-
-  [Units { first: none, second: none }] + LengthUnit.all.flat_map(first => {
-    LengthUnit.all.filter(second => second != first).map(second => Units { first, second })
-  })
-}
-
-// A conversion that agrees with what's known of the first tool. Positions say nothing of angles.
-pub spec fn is_candidate(known: Convention, conversion: Conversion) -> Bool {
-  conversion.from.axes == known.axes
-    and conversion.from.angle_style is none
-    and conversion.to.angle_style is none
-    and are_possible(known.length, conversion.from.length, conversion.to.length)
-}
-
-fn candidates(known: Convention) -> List<Conversion> {
-  claim every conversion: Conversion { result.has(conversion) == is_candidate(known, conversion) }
-
-  (every_units, every_axes) = (possible_units(known.length), all_axes())
-  prove every conversion: Conversion {
-    if is_candidate(known, conversion) {
-      every_units.has(Units { first: conversion.from.length, second: conversion.to.length })
-        and every_axes.has(conversion.to.axes)
-    }
-  }
-
-  every_units.flat_map(units => every_axes.map(axes => Conversion {
-    from: Convention { axes: known.axes, length: units.first },
-    to: Convention { axes, length: units.second },
-  }))
-}
 
 // By its code, the second tool's point is at most the tolerance further in this direction than the
 // first's. This compares micrometers, with each fraction multiplied out, and knows nothing of
@@ -196,7 +142,7 @@ pub fn fitting(known: Convention, samples: [Sample], tolerance: Number) -> List<
     links_settle_a_fit(samples, conversion, tolerance)
   }
 
-  candidates(known).filter(conversion => Axis.all.all(axis => {
+  candidates_for(known).filter(conversion => Axis.all.all(axis => {
     link = Link.of(conversion, axis)
     scales[Int(link.first)][Int(link.second)].has(link.scale)
   }))
@@ -294,7 +240,7 @@ fn all_are_nearer(
 fn first_nearest(known: Convention, samples: [Sample]) -> Measurement {
   claim result.has_least_miss(known, samples)
 
-  conversions = candidates(known)
+  conversions = candidates_for(known)
   var best = Measurement.of(conversions[0], samples), telling = List<Int>()
   for at in 1..conversions.size {
     invariant is_candidate(known, best.conversion) and best.is_measured_on(samples)

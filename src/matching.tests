@@ -1,3 +1,5 @@
+import ./candidates { all_axes }
+import ./convention { LengthUnit }
 import ./fixtures { Small, exact }
 import ./rows
 
@@ -11,11 +13,6 @@ fn found(known: Str, samples: [Sample], tolerance: Number = Number.of(0)) -> Tex
     .map(fit => "{fit.from.code()}>{fit.to.code()}")
     .sorted()
     .join(" ")
-}
-
-test "each candidate is tried once" {
-  expect candidates(Convention.parse("RUB:m")).size == 48 * 5
-  expect candidates(Convention.parse("RUB")).size == 48 * 21
 }
 
 test "one good sample settles the axes and the unit" {
@@ -90,7 +87,7 @@ test "the nearest are just those with the least worst miss, in the candidates' o
   samples = [Sample { first: exact(first), second: exact(second) }, sample("1 2 3", "-2 1 3")]
   listed = nearest(known, samples)
   least = listed[0].worst_miss
-  expected = candidates(known)
+  expected = candidates_for(known)
     .map(conversion => Measurement.of(conversion, samples))
     .filter(measured => measured.worst_miss.is_at_most(least))
   expect listed.map(measured => measured.conversion)
