@@ -92,6 +92,28 @@ pub fn Axes.axis_on(self, line: DirectionLine) -> Axis {
   if @x.line == line { :x } else if @y.line == line { :y } else { :z }
 }
 
+pub spec fn opposite(direction: Direction) -> Direction {
+  match direction {
+    :right => :left
+    :left => :right
+    :up => :down
+    :down => :up
+    :back => :forward
+    :forward => :back
+  }
+}
+
+pub proof fn axes_cover_directions(axes: Axes) {
+  claim every toward: Direction {
+    toward == axes.x
+      or toward == opposite(axes.x)
+      or toward == axes.y
+      or toward == opposite(axes.y)
+      or toward == axes.z
+      or toward == opposite(axes.z)
+  }
+}
+
 // How far one step in `direction` goes toward `toward`: 1, 0 or -1.
 pub spec fn overlap(direction: Direction, toward: Direction) -> Int {
   match (direction, toward) {

@@ -12,9 +12,9 @@ import ./groups { Group }
 import ./lines { LineError, find_row }
 import ./log
 import ./match_report
-import ./matching { Sample }
 import ./number { Number }
 import ./rows { RowError }
+import ./samples { Sample }
 import ./triple { Triple }
 
 // Explains and converts axis conventions. A code such as RUB:m:yxz:deg says that x, y and z point

@@ -3,8 +3,9 @@ import ./axes { Axes, Axis, determinant }
 import ./candidates { is_candidate }
 import ./convention { Convention }
 import ./conversion { Conversion }
-import ./matching { Measurement, Sample, all_agree, are_the_nearest }
+import ./matching { Measurement, are_the_nearest }
 import ./number { Number, is_printed }
+import ./samples { Sample, all_agree, default_tolerance }
 import ./swaps { Swaps }
 
 // Samples only show how the second tool's axes lie against the first's, so some code has to stand
@@ -119,7 +120,7 @@ fn stand_in_lines(known: Convention?) -> List<Text> {
 }
 
 pub fn of_samples(samples: [Sample], known: Convention?, given_tolerance: Number?) -> Report {
-  spec limit = given_tolerance else matching.default_tolerance(samples)
+  spec limit = given_tolerance else default_tolerance(samples)
   claim are_the_fits(result.fits, known else stand_in, samples, limit)
   claim if result.fits.is_empty() {
     are_the_nearest(result.nearest, known else stand_in, samples)
@@ -138,7 +139,7 @@ pub fn of_samples(samples: [Sample], known: Convention?, given_tolerance: Number
   claim every line in result.lines[end..] { not line.starts_with(" ") }
 
   first = known else stand_in
-  tolerance = given_tolerance else matching.default_tolerance(samples)
+  tolerance = given_tolerance else default_tolerance(samples)
   fits = closest_first(first, samples, tolerance)
   nearest: List<Measurement> = if fits.is_empty() { matching.nearest(first, samples) } else { [] }
   question =

@@ -1,11 +1,7 @@
+import ./axes { Axes, Direction }
 import ./candidates { all_axes }
 import ./convention { LengthUnit }
-import ./fixtures { Small, exact }
-import ./rows
-
-fn sample(first: Str, second: Str) -> Sample {
-  Sample { first: rows.parse_triple(first), second: rows.parse_triple(second) }
-}
+import ./fixtures { Small, exact, sample_from }
 
 // Returns the codes that fit, in alphabetical order.
 fn found(known: Str, samples: [Sample], tolerance: Number = Number.of(0)) -> Text {
@@ -16,31 +12,26 @@ fn found(known: Str, samples: [Sample], tolerance: Number = Number.of(0)) -> Tex
 }
 
 test "one good sample settles the axes and the unit" {
-  expect found("RUB", [sample("1 2 3", "-3 -1 2")]) == "RUB>FLU"
-  expect found("RUB", [sample("1 2 3", "-300 100 200")]) == "RUB:m>FRU:cm"
-  expect found("RDF:ft:xyz:deg", [sample("1 2 3", "12 -24 36")]) == "RDF:ft>RUF:in"
-  expect found("RUB:mm", [sample("1 2 3", "-300 100 200")]) == ""
+  expect found("RUB", [sample_from("1 2 3", "-3 -1 2")]) == "RUB>FLU"
+  expect found("RUB", [sample_from("1 2 3", "-300 100 200")]) == "RUB:m>FRU:cm"
+  expect found("RDF:ft:xyz:deg", [sample_from("1 2 3", "12 -24 36")]) == "RDF:ft>RUF:in"
+  expect found("RUB:mm", [sample_from("1 2 3", "-300 100 200")]) == ""
 }
 
 test "zeros and ties leave several conventions, and all are listed" {
-  flat = sample("1 0 3", "1 0 -3")
+  flat = sample_from("1 0 3", "1 0 -3")
   expect found("RUB", [flat]) == "RUB>RDF RUB>RUF"
-  expect found("RUB", [flat, sample("0 2 0", "0 2 0")]) == "RUB>RUF"
-  expect found("RUB", [sample("1 1 1", "1 1 1")])
+  expect found("RUB", [flat, sample_from("0 2 0", "0 2 0")]) == "RUB>RUF"
+  expect found("RUB", [sample_from("1 1 1", "1 1 1")])
     == "RUB>BRU RUB>BUR RUB>RBU RUB>RUB RUB>UBR RUB>URB"
-  expect fitting(Convention.parse("RUB:m"), [sample("0 0 0", "0 0 0")], Number.of(0)).size == 48 * 5
+  expect fitting(Convention.parse("RUB:m"), [sample_from("0 0 0", "0 0 0")], Number.of(0)).size
+    == 48 * 5
 }
 
 test "a miss of exactly the tolerance fits, in the first tool's unit" {
-  expect found("RUB:m", [sample("1 2 3", "100 200 310")], Number.of(1, 10)) == "RUB:m>RUB:cm"
-  expect found("RUB:m", [sample("1 2 3", "100 200 310.000000000000000001")], Number.of(1, 10)) == ""
-}
-
-test "the default tolerance is 1% of the first tool's largest coordinate, wherever it is" {
-  large = sample(each("-50 1 2", "1 -50 2", "1 2 -50", "50 -49 0"), "900 900 900")
-  small = sample("3 4 5", "900 900 900")
-  expect default_tolerance([large, small]).text() == "0.5"
-  expect default_tolerance([small, large]).text() == "0.5"
+  expect found("RUB:m", [sample_from("1 2 3", "100 200 310")], Number.of(1, 10)) == "RUB:m>RUB:cm"
+  expect found("RUB:m", [sample_from("1 2 3", "100 200 310.000000000000000001")], Number.of(1, 10))
+    == ""
 }
 
 // The model compares whole micrometers in each direction, and knows nothing of swaps.
@@ -84,7 +75,7 @@ test "the nearest are just those with the least worst miss, in the candidates' o
   first: [Small; 3],
   second: [Small; 3],
 ) {
-  samples = [Sample { first: exact(first), second: exact(second) }, sample("1 2 3", "-2 1 3")]
+  samples = [Sample { first: exact(first), second: exact(second) }, sample_from("1 2 3", "-2 1 3")]
   listed = nearest(known, samples)
   least = listed[0].worst_miss
   expected = candidates_for(known)
@@ -97,6 +88,6 @@ test "the nearest are just those with the least worst miss, in the candidates' o
 
 test "misses tie only if they're exactly equal, however they're written" {
   (z, count) = each(("0.8", 2), ("80.00e-2", 2), ("0.800000000000000000000001", 1))
-  samples = [sample("9 5 0", "9 3.4 0"), sample("0 0 0.8", "0 0 {z}")]
+  samples = [sample_from("9 5 0", "9 3.4 0"), sample_from("0 0 0.8", "0 0 {z}")]
   expect nearest(Convention.parse("RUB:m"), samples).size == count
 }

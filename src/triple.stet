@@ -1,5 +1,5 @@
 // Three exact numbers, one for each axis.
-import ./axes { Axes, Axis, Direction, overlap }
+import ./axes { Axes, Axis, Direction, opposite, overlap }
 import ./number { Number, is_printed }
 
 // A position, or the angles about the three axes.
@@ -58,4 +58,9 @@ pub spec fn reach_denominator(axes: Axes, values: Triple, toward: Direction) -> 
 pub proof fn reach_along_axis(axes: Axes, values: Triple, axis: Axis) {
   claim reach_numerator(axes, values, axes.direction(axis)) == values.at(axis).numerator.value()
   claim reach_denominator(axes, values, axes.direction(axis)) == values.at(axis).denominator.value()
+}
+
+pub proof fn reach_the_other_way(axes: Axes, values: Triple, toward: Direction) {
+  claim reach_numerator(axes, values, opposite(toward)) == -reach_numerator(axes, values, toward)
+  claim reach_denominator(axes, values, opposite(toward)) == reach_denominator(axes, values, toward)
 }
