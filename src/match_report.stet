@@ -3,6 +3,7 @@ import ./axes { Axes, Axis, determinant }
 import ./candidates { is_candidate }
 import ./convention { Convention }
 import ./conversion { Conversion }
+import ./links
 import ./matching { Measurement, are_the_nearest }
 import ./number { Number, is_printed }
 import ./samples { Sample, all_agree, default_tolerance }
@@ -101,8 +102,8 @@ spec fn are_the_fits(
 fn closest_first(first: Convention, samples: [Sample], tolerance: Number) -> List<Measurement> {
   claim are_the_fits(result, first, samples, tolerance)
 
-  var fits = matching.fitting(first, samples, tolerance)
-    .map(conversion => Measurement.of(conversion, samples))
+  var fits =
+    links.fitting(first, samples, tolerance).map(conversion => Measurement.of(conversion, samples))
   fits.sort_with((a, b) => not b.worst_miss.is_at_most(a.worst_miss))
   fits
 }

@@ -40,7 +40,7 @@ test "each fit has one row, with the closest first" (
   known = Convention { axes, length }
   samples = [Sample { first: exact(first), second: exact(second) }]
   tolerance = Number.of(slack.abs())
-  fitting = matching.fitting(known, samples, tolerance)
+  fitting = links.fitting(known, samples, tolerance)
   report = of_samples(samples, known, tolerance)
   listed = rows(report)
   if fitting.is_empty() {
