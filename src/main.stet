@@ -287,7 +287,7 @@ fn match_samples(file: cli.FileOrDash, options: Match) -> Bool {
   // The output is the whole report, and nothing else.
   claim if succeeds {
     any match_report.of_samples(_, _, _) returned report {
-      io.printed() == listing(report.lines) and result == (report.fits.size > 0)
+      io.printed() == listing(report.lines) and result == (report.outcome is :fits(_))
     }
   }
 
@@ -303,7 +303,7 @@ fn match_samples(file: cli.FileOrDash, options: Match) -> Bool {
 
   report = match_report.of_samples(samples, known, tolerance)
   print_lines(report.lines)
-  not report.fits.is_empty()
+  report.outcome is :fits(_)
 }
 
 // Returns the exit code.

@@ -1,20 +1,17 @@
 // Says in plain words which conventions fit some samples.
 import ./axes { Axes, Axis, determinant }
-import ./candidates { is_candidate }
 import ./convention { Convention }
 import ./conversion { Conversion }
-import ./links
-import ./matching { Measurement, are_the_nearest }
+import ./matching { Measurement, Outcome, search }
 import ./number { Number, is_printed }
-import ./samples { Sample, all_agree, default_tolerance }
+import ./samples { Sample, default_tolerance }
 import ./swaps { Swaps }
 
 // Samples only show how the second tool's axes lie against the first's, so some code has to stand
 // in for a first tool that's unknown.
 const stand_in = Convention { axes: Axes { x: :right, y: :up, z: :back } }
 
-// `nearest` is empty unless `fits` is.
-pub data Report { lines: List<Text>, fits: List<Measurement>, nearest: List<Measurement> }
+pub data Report { lines: List<Text>, outcome: Outcome }
 
 // Where the second tool's x, y and z come from, as in "-z +x +y".
 fn formula(conversion: Conversion) -> Text {
@@ -86,30 +83,25 @@ fn table_lines(listed: [Measurement], tolerance: Number) -> List<Text> {
   [heading] + listed.map(measured => table_row(measured, tolerance, width))
 }
 
-// There's a fit for each convention that the samples agree with, and for no other.
-spec fn are_the_fits(
-  fits: [Measurement],
-  first: Convention,
-  samples: [Sample],
-  tolerance: Number,
-) -> Bool {
-  (every conversion: Conversion {
-    fits.any(fit => fit.conversion == conversion)
-      == (is_candidate(first, conversion) and all_agree(samples, conversion, tolerance))
-  }) and (every fit in fits { fit.is_measured_on(samples) })
+fn verdict_line(outcome: Outcome, sample_count: Size, tolerance: Number) -> Text {
+  question =
+    "{sample_count.with_noun("sample", "samples")} to within {tolerance}, in the first tool's unit"
+  match outcome {
+    :fits([_]) => "1 convention fits {question}:"
+    :fits(fits) => "{fits.size} conventions fit {question}:"
+    :nearest([_]) => "No convention fits {question}. The nearest is:"
+    :nearest(ties) => "No convention fits {question}. {ties.size} tie for nearest:"
+  }
 }
 
-fn closest_first(first: Convention, samples: [Sample], tolerance: Number) -> List<Measurement> {
-  claim are_the_fits(result, first, samples, tolerance)
-
-  var fits =
-    links.fitting(first, samples, tolerance).map(conversion => Measurement.of(conversion, samples))
-  fits.sort_with((a, b) => not b.worst_miss.is_at_most(a.worst_miss))
-  fits
-}
-
-fn nearest_words(count: Int) -> Text {
-  if count == 1 { "The nearest is" } else { "{count} tie for nearest" }
+fn advice_lines(outcome: Outcome) -> List<Text> {
+  match outcome {
+    :fits([_]) => []
+    :fits(_) => [
+      "To tell them apart, add a sample whose three coordinates are large, and differ in size.",
+    ]
+    :nearest(_) => ["Check that the two tools share an origin, or raise --tolerance."]
+  }
 }
 
 fn stand_in_lines(known: Convention?) -> List<Text> {
@@ -122,38 +114,25 @@ fn stand_in_lines(known: Convention?) -> List<Text> {
 
 pub fn of_samples(samples: [Sample], known: Convention?, given_tolerance: Number?) -> Report {
   spec limit = given_tolerance else default_tolerance(samples)
-  claim are_the_fits(result.fits, known else stand_in, samples, limit)
-  claim if result.fits.is_empty() {
-    are_the_nearest(result.nearest, known else stand_in, samples)
-  } else {
-    result.nearest.is_empty()
+  claim result.outcome.is_right_for(known else stand_in, samples, limit)
+
+  // Below the verdict and the heading is a row for each candidate that the outcome lists.
+  spec end = 2 + result.outcome.listed().size
+  claim result.lines.size >= end
+  claim every at, measured in result.outcome.listed() {
+    is_row_for(result.lines[2 + at], measured, limit)
   }
 
-  // Below the count and the heading is a row for each fit, or else a row for each nearest miss.
-  spec end = 2 + result.fits.size + result.nearest.size
-  claim result.lines.size >= end
-  claim every at, fit in result.fits { is_row_for(result.lines[2 + at], fit, limit) }
-  claim every at, miss in result.nearest { is_row_for(result.lines[2 + at], miss, limit) }
-  claim result.fits.is_empty() == result.lines[0].starts_with("No convention fits")
+  claim (result.outcome is :nearest(_)) == result.lines[0].starts_with("No convention fits")
 
   // Only rows are indented, so there are no more of them.
   claim every line in result.lines[end..] { not line.starts_with(" ") }
 
-  first = known else stand_in
   tolerance = given_tolerance else default_tolerance(samples)
-  fits = closest_first(first, samples, tolerance)
-  nearest: List<Measurement> = if fits.is_empty() { matching.nearest(first, samples) } else { [] }
-  question =
-    "{samples.size.with_noun("sample", "samples")} to within {tolerance}, in the first tool's unit"
-  lines: List<Text> = match fits.size {
-    0 => ["No convention fits {question}. {nearest_words(nearest.size)}:"]
-      + table_lines(nearest, tolerance)
-      + ["Check that the two tools share an origin, or raise --tolerance."]
-    1 => ["1 convention fits {question}:"] + table_lines(fits, tolerance)
-    else => ["{fits.size} conventions fit {question}:"]
-      + table_lines(fits, tolerance)
-      + ["To tell them apart, add a sample whose three coordinates are large, and differ in size."]
-  }
-
-  Report { lines: lines + stand_in_lines(known), fits, nearest }
+  outcome = search(known else stand_in, samples, tolerance)
+  lines = [verdict_line(outcome, samples.size, tolerance)]
+    + table_lines(outcome.listed(), tolerance)
+    + advice_lines(outcome)
+    + stand_in_lines(known)
+  Report { lines, outcome }
 }

@@ -1,5 +1,6 @@
 import ./convention { LengthUnit }
 import ./fixtures { Small, exact }
+import ./links
 
 // The words of each row: two codes, three swaps, the handedness and the worst miss.
 fn rows(report: Report) -> List<List<Text>> {
@@ -56,13 +57,14 @@ test "each fit has one row, with the closest first" (
     return
   }
 
+  :fits(fits) = report.outcome else panic("some conventions fit")
   expect report.lines[0].starts_with("{fitting.size} convention")
   expect listed.map(row => "{row[0]} {row[1]}").sorted()
     == fitting.map(fit => "{fit.from.code()} {fit.to.code()}").sorted()
   expect listed.map(row => row[6])
-    == report.fits.map(fit => miss_to_show(fit.worst_miss, tolerance).text())
-  for at in 1..report.fits.size {
-    expect report.fits[at - 1].worst_miss.is_at_most(report.fits[at].worst_miss)
+    == fits.map(fit => miss_to_show(fit.worst_miss, tolerance).text())
+  for at in 1..fits.size {
+    expect fits[at - 1].worst_miss.is_at_most(fits[at].worst_miss)
   }
 }
 

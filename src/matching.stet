@@ -17,14 +17,14 @@ part proofs/matching
 pub data Measurement { conversion: Conversion, worst_miss: Number }
 
 // The worst miss is the smallest tolerance at which all of the samples fit.
-pub spec fn Measurement.is_measured_on(self, samples: [Sample]) -> Bool {
+spec fn Measurement.is_measured_on(self, samples: [Sample]) -> Bool {
   every tolerance: Number {
     @worst_miss.is_no_more_than(tolerance)
       == (tolerance.numerator.value() >= 0 and all_agree(samples, @conversion, tolerance))
   }
 }
 
-pub fn Measurement.of(conversion: Conversion, samples: [Sample]) -> Measurement {
+fn Measurement.of(conversion: Conversion, samples: [Sample]) -> Measurement {
   claim result.conversion == conversion and result.is_measured_on(samples)
 
   var worst_miss = Number.of(0)
@@ -36,6 +36,28 @@ pub fn Measurement.of(conversion: Conversion, samples: [Sample]) -> Measurement 
   }
 
   Measurement { conversion, worst_miss }
+}
+
+// There's a fit for each convention that the samples agree with, and for no other.
+spec fn are_the_fits(
+  fits: [Measurement],
+  known: Convention,
+  samples: [Sample],
+  tolerance: Number,
+) -> Bool {
+  (every conversion: Conversion {
+    fits.any(fit => fit.conversion == conversion)
+      == (is_candidate(known, conversion) and all_agree(samples, conversion, tolerance))
+  }) and (every fit in fits { fit.is_measured_on(samples) })
+}
+
+fn closest_first(known: Convention, samples: [Sample], tolerance: Number) -> List<Measurement> {
+  claim are_the_fits(result, known, samples, tolerance)
+
+  var fits =
+    fitting(known, samples, tolerance).map(conversion => Measurement.of(conversion, samples))
+  fits.sort_with((a, b) => not b.worst_miss.is_at_most(a.worst_miss))
+  fits
 }
 
 // It's a candidate's, and no candidate fits at a tolerance that's below its worst miss.
@@ -115,7 +137,7 @@ spec fn is_nearest(known: Convention, samples: [Sample], conversion: Conversion)
 }
 
 // Each nearest candidate is listed with its worst miss, and no other is.
-pub spec fn are_the_nearest(listed: [Measurement], known: Convention, samples: [Sample]) -> Bool {
+spec fn are_the_nearest(listed: [Measurement], known: Convention, samples: [Sample]) -> Bool {
   (every conversion: Conversion {
     listed.any(measured => measured.conversion == conversion)
       == is_nearest(known, samples, conversion)
@@ -128,4 +150,33 @@ pub fn nearest(known: Convention, samples: [Sample]) -> List<Measurement> {
 
   worst_miss = first_nearest(known, samples).worst_miss
   fitting(known, samples, worst_miss).map(conversion => Measurement { conversion, worst_miss })
+}
+
+// The candidates that fit, with the closest first, or if none does, those that come nearest.
+pub type Outcome = fits(List<Measurement>) | nearest(List<Measurement>)
+
+pub fn Outcome.listed(self) -> [Measurement] {
+  match self {
+    :fits(listed) | :nearest(listed) => listed
+  }
+}
+
+pub spec fn Outcome.is_right_for(
+  self,
+  known: Convention,
+  samples: [Sample],
+  tolerance: Number,
+) -> Bool {
+  not @listed().is_empty() and match self {
+    :fits(fits) => are_the_fits(fits, known, samples, tolerance)
+    :nearest(listed) =>
+      are_the_fits([], known, samples, tolerance) and are_the_nearest(listed, known, samples)
+  }
+}
+
+pub fn search(known: Convention, samples: [Sample], tolerance: Number) -> Outcome {
+  claim result.is_right_for(known, samples, tolerance)
+
+  fits = closest_first(known, samples, tolerance)
+  if fits.is_empty() { :nearest(nearest(known, samples)) } else { :fits(fits) }
 }
