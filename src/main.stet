@@ -106,10 +106,10 @@ fn write_lines(lines: [List<u8>]) {
   for line in lines { Stdout.write(line) }
 }
 
-// Writes an account to standard error.
-fn tell(lines: [Text]) {
-  told = lines.flat_map(line => "{line}\n".into_bytes())
-  :done = Stderr.write(told) else fail LostOutput { what: "the account" }
+// Writes an account, or the one line of it that a quiet run keeps.
+fn write_to_stderr(lines: [Text]) {
+  bytes = lines.flat_map(line => "{line}\n".into_bytes())
+  :done = Stderr.write(bytes) else fail LostOutput { what: "the account" }
 }
 
 // If one set of axes is a mirror image of the other, standard error has taken a line that says so.
@@ -118,9 +118,14 @@ spec fn has_warned(conversion: Conversion) -> Bool {
     or any Stderr.write(bytes) returned :done { bytes == listing(["Handedness CHANGES."]) }
 }
 
-// This takes the account's place under --quiet, since a change of handedness is always reported.
-fn warn_of_handedness(conversion: Conversion) {
-  if account.handedness_warning(conversion) is some(warning) { tell([warning]) }
+// Says what the user has to know before any result. That's the whole account, unless the run is
+// quiet. Then it's just any change of handedness, which is always reported.
+fn announce(conversion: Conversion, is_quiet: Bool, give_account: fn() fails LostOutput) {
+  if not is_quiet {
+    give_account()
+  } else if account.handedness_warning(conversion) is some(warning) {
+    write_to_stderr([warning])
+  }
 }
 
 // Calls `handle` for each line that has numbers on it, and adds the line's number to its failure.
@@ -159,7 +164,7 @@ fn convert_file(conversion: Conversion, file: cli.FileOrDash, is_quiet: Bool) {
 
   var converted = List<Text>()
   each_row(file, row => converted.push(conversion.pose(rows.parse_pose(row)).row_like(row)))
-  if is_quiet { warn_of_handedness(conversion) } else { tell(account.of_conversion(conversion)) }
+  announce(conversion, is_quiet, () => write_to_stderr(account.of_conversion(conversion)))
   print_lines(converted)
 }
 
@@ -188,17 +193,16 @@ fn convert_options(conversion: Conversion, options: Convert) {
     results.push("Rotation {angles} becomes {converted}")
   }
 
-  if options.quiet {
-    if results.is_empty() {
-      fail BadInput { message: "with --quiet, give --position, --rotation or --file to convert" }
-    }
-
-    warn_of_handedness(conversion)
-    print_lines(results)
-  } else {
-    print_lines(account.of_conversion(conversion))
-    if not results.is_empty() { print_lines([""] + results) }
+  if options.quiet and results.is_empty() {
+    fail BadInput { message: "with --quiet, give --position, --rotation or --file to convert" }
   }
+
+  announce(conversion, options.quiet, () => {
+    print_lines(account.of_conversion(conversion))
+    if not results.is_empty() { print_lines([""]) }
+  })
+
+  print_lines(results)
 }
 
 fn convert(from: Str, to: Str, options: Convert) {
@@ -265,11 +269,9 @@ fn convert_log(from: Str, to: Str, file: cli.FileOrDash, group_texts: [Text], is
     fail BadInput { message: error.message }
   }
 
-  if is_quiet {
-    warn_of_handedness(conversion)
-  } else {
-    tell(account.of_log(conversion, converted.tallies, converted.left_alone))
-  }
+  announce(conversion, is_quiet, () => {
+    write_to_stderr(account.of_log(conversion, converted.tallies, converted.left_alone))
+  })
 
   write_lines(converted.lines)
 }
