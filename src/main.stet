@@ -5,6 +5,7 @@ import system { Stdout }
 import unix { Stderr }
 import ./account
 import ./axes { determinant }
+import ./commands/arguments { Command, ConvertOptions, MatchOptions, read_command }
 import ./convention { Convention }
 import ./conversion { Conversion, OneLengthUnit, RotationError }
 import ./explain
@@ -16,53 +17,6 @@ import ./number { Number }
 import ./rows { RowError }
 import ./samples { Sample }
 import ./triple { Triple }
-
-// Explains and converts axis conventions. A code such as RUB:m:yxz:deg says that x, y and z point
-// right, up and back, and then gives the length unit, the rotation order and the angle unit.
-type Command =
-  | explain(code: Text)                     // say what a code means
-  | convert(from: Text, to: Text, Convert)  // convert poses, and account for every swap and sign
-  // convert a log's named columns. A GROUP is position=X,Y,Z,
-  // rotation=X,Y,Z, attitude=YAW,PITCH,ROLL or quaternion=X,Y,Z,W
-  | log(from: Text, to: Text, file: cli.FileOrDash, group: Groups, LogOptions)
-  // list the codes that fit lines of X Y Z X Y Z from two tools
-  | match(file: cli.FileOrDash, Match)
-
-type Groups = List<Text> where it.size > 0
-
-data Convert {
-  position: Text?,        // a position to convert
-  rotation: Text?,        // a rotation to convert, as its angles about x, y and z
-  file: cli.FileOrDash?,  // convert each line's position, or position and rotation
-  quiet: Bool,            // leave out the account, but still say if the handedness changes
-}
-  where file is none or (position is none and rotation is none),
-    "--file can't be used with --position or --rotation"
-
-data LogOptions {
-  quiet: Bool,  // leave out the account, but still say if the handedness changes
-}
-
-data Match {
-  first: Text?,  // the first tool's code, if it's known
-  // how far off a coordinate may be, in the first tool's unit (default: 1% of its largest)
-  tolerance: Text?,
-}
-
-Command is cli.Cli
-
-LogOptions is cli.Cli { quiet as "-q --quiet" }
-
-Match is cli.Cli {
-  first as "--first CODE", tolerance as "-t --tolerance LENGTH"
-}
-
-Convert is cli.Cli {
-  position as "-p --position X,Y,Z",
-  rotation as "-r --rotation X,Y,Z",
-  file as "-f --file FILE",
-  quiet as "-q --quiet"
-}
 
 // The user gave something that can't be used.
 type BadInput { message: Text }
@@ -168,7 +122,7 @@ fn convert_file(conversion: Conversion, file: cli.FileOrDash, is_quiet: Bool) {
   print_lines(converted)
 }
 
-fn convert_options(conversion: Conversion, options: Convert) {
+fn convert_options(conversion: Conversion, options: ConvertOptions) {
   // Unless the run is quiet, the output begins with the whole account.
   claim if succeeds and not options.quiet {
     any account.of_conversion(told) returned lines {
@@ -205,7 +159,7 @@ fn convert_options(conversion: Conversion, options: Convert) {
   print_lines(results)
 }
 
-fn convert(from: Str, to: Str, options: Convert) {
+fn convert(from: Str, to: Str, options: ConvertOptions) {
   // However the poses are given, there's an account or, in a quiet run, word of any change of
   // handedness. Either is for the two codes that were asked for.
   claim if succeeds { convert_file returned _ or convert_options returned _ }
@@ -285,7 +239,7 @@ fn read_tolerance(text: Str) -> Number {
 }
 
 // Returns true if any convention fits.
-fn match_samples(file: cli.FileOrDash, options: Match) -> Bool {
+fn match_samples(file: cli.FileOrDash, options: MatchOptions) -> Bool {
   // The output is the whole report, and nothing else.
   claim if succeeds {
     any match_report.of_samples(_, _, _) returned report {
@@ -324,28 +278,6 @@ fn run(command: Command) -> u8 {
   }
 
   0
-}
-
-// The arguments have been accepted, so no option's value looks like an option. Since -q is the only
-// flag, it can only be at the start of a run of letters, as in -qq or -qp.
-fn count_quiet(arguments: [Text]) -> Int {
-  arguments[..arguments.find("--") else arguments.size].sum(argument => {
-    if argument == "--quiet" { return 1 }
-    letters = argument.strip_prefix("-") else return 0
-    letters.skip(0, "q")
-  })
-}
-
-fn read_command() -> Command {
-  command = cli.read<Command>("axes", reject_repeats: true)
-
-  // `reject_repeats` lets a flag through, and the help would say that a List of them can be
-  // repeated.
-  if count_quiet(Env.args().map(argument => "{argument}")) > 1 {
-    fail cli.invalid("axes", "--quiet was given twice")
-  }
-
-  command
 }
 
 fn main() -> u8 {

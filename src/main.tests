@@ -1,6 +1,7 @@
 // These tests run the real main on a simulated machine.
 import server/scenarios { CommandResult, run_command, write_file }
 import ./axes { Axes }
+import ./commands/arguments { flag_letters }
 import ./convention { AngleStyle, LengthUnit }
 
 fn with_tool(scene: fn()) { scenarios.run(main, autostart: false, scene) }
@@ -795,6 +796,19 @@ test "a file's name doesn't count as another --quiet" with scenarios {
     expect run_command("convert RUB FLU -qf{name}") == printed("-3,-1,2")
     expect run_command("convert RUB FLU -q --file={name}") == printed("-3,-1,2")
     expect run_command("log -q RUB FLU -- {name} position=1,2,3") == printed("1,2,3")
+  })
+}
+
+test "the count of repeats knows every flag's letter" with scenarios {
+  command = each("explain", "convert", "log", "match")
+  with_tool(() => {
+    for line in run_command("{command} --help").stdout.lines() {
+      // A flag is shown as "-q, --quiet", and another option as "-f, --file FILE".
+      words = line.trim().cut_text("  ").0.words().list()
+      if words.first()?.bytes is some(['-', letter, ',']) and letter != 'h' {
+        expect flag_letters.has(letter) == (words.size == 2)
+      }
+    }
   })
 }
 
