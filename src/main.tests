@@ -2,7 +2,7 @@
 import server/scenarios { CommandResult, run_command, write_file }
 import ./axes { Axes }
 import ./commands/arguments { flag_letters }
-import ./convention { AngleStyle, LengthUnit }
+import ./convention { AngleStyle, Convention, LengthUnit }
 
 fn with_tool(scene: fn()) { scenarios.run(main, autostart: false, scene) }
 
