@@ -51,7 +51,7 @@ ConvertOptions is cli.Cli {
 }
 
 // The letter of each option above that takes no value. A test compares this with the help.
-pub const flag_letters = ascii_set("q")
+const flag_letters = ascii_set("q")
 
 // The arguments have been accepted, so no option's value looks like an option. In a run of letters,
 // as in -qq or -qfquiet.txt, the flags come first, and the rest is another option and its value.
