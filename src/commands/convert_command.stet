@@ -4,11 +4,11 @@ import io
 import unix { Stderr }
 import ../account
 import ../conversion { Conversion }
+import ../rows
 import ../triple { Triple }
 import ./arguments { ConvertOptions }
 import ./input { BadInput, each_row, has_codes, read_conversion }
 import ./output { announce, has_warned, listing, print_lines, write_to_stderr }
-import ../rows
 
 fn read_triple(option: Str, text: Str) -> Triple {
   rows.parse_triple(text) catch error { fail BadInput { message: "{option}: {error.message()}" } }

@@ -3,11 +3,11 @@ import cli
 import io
 import ../match_report
 import ../number { Number }
+import ../rows
 import ../samples { Sample }
 import ./arguments { MatchOptions }
 import ./input { BadInput, each_row, read_code }
 import ./output { listing, print_lines }
-import ../rows
 
 fn read_tolerance(text: Str) -> Number {
   if Number.parse(text) is some(tolerance) and Number.of(0).is_at_most(tolerance) {
