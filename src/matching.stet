@@ -156,6 +156,10 @@ pub fn nearest(known: Convention, samples: [Sample]) -> List<Measurement> {
 pub type Outcome = fits(List<Measurement>) | nearest(List<Measurement>)
 
 pub fn Outcome.listed(self) -> [Measurement] {
+  // The report's claims go by this, so it mustn't leave anything out.
+  claim if self is :fits(fits) { result == fits }
+  claim if self is :nearest(ties) { result == ties }
+
   match self {
     :fits(listed) | :nearest(listed) => listed
   }
