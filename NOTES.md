@@ -32,7 +32,6 @@ These are the ones that neither SPEC.md nor README.md gives.
 ### Codes and numbers
 
 - Axis letters may be in either case. Units and the order have to be in lower case.
-- `convert` refuses a rotation unless both codes have all four parts.
 - Numbers are printed as plain decimals, with no exponent, no trailing zeros and no minus on zero.
 - An exponent beyond ±999 and infinity are refused. So is NaN, unless it's in a log's lost group.
 - Angles that are only swapped, flipped or put in another unit aren't wrapped to one turn. One that's
