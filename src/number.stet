@@ -148,15 +148,15 @@ pub fn Number.is_at_most(self, other: Number) -> Bool {
 
 pub fn Number.equals(self, other: Number) -> Bool { @is_at_most(other) and other.is_at_most(self) }
 
-pub fn Number.max(self, other: Number) -> Number {
+pub fn Number.max(take self, other: Number) -> Number {
   claim every limit: Number {
     result.is_no_more_than(limit) == (@is_no_more_than(limit) and other.is_no_more_than(limit))
   }
 
-  if @is_at_most(other) { other } else { self }
+  if other.is_at_most(self) { self } else { other }
 }
 
-pub fn Number.min(self, other: Number) -> Number {
+pub fn Number.min(take self, other: Number) -> Number {
   claim every limit: Number {
     limit.is_no_more_than(result) == (limit.is_no_more_than(self) and limit.is_no_more_than(other))
   }
