@@ -108,6 +108,8 @@ fn first_nearest(known: Convention, samples: [Sample]) -> Measurement {
   var best = Measurement.of(conversions[0], samples), telling = List<Int>()
   for at in 1..conversions.size {
     invariant is_candidate(known, best.conversion) and best.is_measured_on(samples)
+
+    // No candidate that has been tried comes nearer than the best.
     invariant every tried in conversions[..at] { best.is_as_near_as(tried, samples) }
 
     conversion = conversions[at]
